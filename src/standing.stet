@@ -1,0 +1,217 @@
+// Works out which parts of a debate stand. A part is a point or a connection, and the same rule
+// covers both. Parts refer to each other by their positions in one list.
+
+pub type Status = standing | answered | unresolved
+
+pub data Part {
+  // All of these have to stand. For a connection, they're the points that it starts from.
+  needs: List<Size> = [],
+  // If there are any, one has to stand. For a point, they're the connections that support it.
+  reasons: List<Size> = [],
+  // All of these have to be answered. They're the connections that challenge this part.
+  objections: List<Size> = [],
+}
+
+pub spec fn has_status(statuses: [Status], id: Int, status: Status) -> Bool {
+  0 <= id < statuses.size and statuses[id] == status
+}
+
+pub spec fn should_fall(part: Part, statuses: [Status]) -> Bool {
+  (any id in part.objections { has_status(statuses, id, :standing) })
+    or (any id in part.needs { has_status(statuses, id, :answered) })
+    or (part.reasons.size > 0 and every id in part.reasons { has_status(statuses, id, :answered) })
+}
+
+pub spec fn should_stand(part: Part, statuses: [Status]) -> Bool {
+  (every id in part.objections { has_status(statuses, id, :answered) })
+    and (every id in part.needs { has_status(statuses, id, :standing) })
+    and (part.reasons.size == 0 or any id in part.reasons { has_status(statuses, id, :standing) })
+}
+
+pub spec fn follows_rule(part: Part, status: Status, statuses: [Status]) -> Bool {
+  (status == :answered) == should_fall(part, statuses)
+    and (status == :standing) == should_stand(part, statuses)
+}
+
+// A reading gives each part the status that the rule asks for. A circular dispute has several: one
+// for each side that could win, and one that leaves it open.
+pub spec fn is_reading(parts: [Part], statuses: [Status]) -> Bool {
+  statuses.size == parts.size
+    and every id, part in parts { follows_rule(part, statuses[id], statuses) }
+}
+
+// Whether `other` agrees with all that `statuses` has decided.
+pub spec fn is_confirmed_by(statuses: [Status], other: [Status]) -> Bool {
+  statuses.size == other.size
+    and every id, status in statuses { status == :unresolved or status == other[id] }
+}
+
+// The outcome is the reading that never takes a side: what it decides is so in every reading.
+pub spec fn is_outcome(parts: [Part], statuses: [Status]) -> Bool {
+  is_reading(parts, statuses) and every other: List<Status> {
+    if is_reading(parts, other) { is_confirmed_by(statuses, other) }
+  }
+}
+
+spec fn depends_on(part: Part, id: Int) -> Bool {
+  (any each in part.needs { each == id })
+    or (any each in part.reasons { each == id })
+    or (any each in part.objections { each == id })
+}
+
+fn judge(part: Part, statuses: [Status]) -> Status {
+  claim follows_rule(part, result, statuses)
+
+  is_defeated = part.objections.any(id => statuses[id] == :standing)
+    or part.needs.any(id => statuses[id] == :answered)
+  is_unfounded = part.reasons.size > 0 and part.reasons.all(id => statuses[id] == :answered)
+  if is_defeated or is_unfounded { return :answered }
+
+  is_clear = part.objections.all(id => statuses[id] == :answered)
+    and part.needs.all(id => statuses[id] == :standing)
+  is_founded = part.reasons.is_empty() or part.reasons.any(id => statuses[id] == :standing)
+  if is_clear and is_founded { :standing } else { :unresolved }
+}
+
+// For each part, the parts whose status depends on it.
+fn find_dependents(parts: [Part]) -> List<List<Size>> {
+  claim result.size == parts.size
+  claim every id in 0..parts.size {
+    every at, part in parts {
+      if depends_on(part, id) { result[id].has(at) }
+    }
+  }
+
+  var dependents = List.filled(parts.size, List<Size>())
+  for at, part in parts {
+    invariant dependents.size == parts.size
+    invariant every id in 0..parts.size {
+      every done in 0..at {
+        if depends_on(parts[done], id) { dependents[id].has(done) }
+      }
+    }
+
+    inputs = part.needs + part.reasons + part.objections
+    for index, input in inputs {
+      invariant dependents.size == parts.size
+      invariant every id in 0..parts.size {
+        every done in 0..at {
+          if depends_on(parts[done], id) { dependents[id].has(done) }
+        }
+      }
+
+      invariant every i in 0..index { inputs[i] < parts.size and dependents[inputs[i]].has(at) }
+
+      dependents[input].push(at)
+    }
+  }
+
+  dependents
+}
+
+// Everything starts unresolved, and a part is decided only once the rule forces it.
+pub fn settle(parts: [Part]) -> List<Status> {
+  claim is_outcome(parts, result)
+
+  dependents = find_dependents(parts)
+  var statuses = List.filled(parts.size, Status.unresolved)
+  var pending = List<Size>.filled_by(parts.size, id => id)
+  while not pending.is_empty() {
+    invariant statuses.size == parts.size
+    invariant every other: List<Status> {
+      if is_reading(parts, other) { is_confirmed_by(statuses, other) }
+    }
+
+    invariant every i, part in parts {
+      follows_rule(part, statuses[i], statuses) or (statuses[i] == :unresolved and pending.has(i))
+    }
+
+    var affected = Set<Size>()
+    for at, id in pending {
+      invariant statuses.size == parts.size
+      invariant every other: List<Status> {
+        if is_reading(parts, other) { is_confirmed_by(statuses, other) }
+      }
+
+      invariant every i, part in parts {
+        follows_rule(part, statuses[i], statuses)
+          or (statuses[i] == :unresolved and (pending[at..].has(i) or affected.has(i)))
+      }
+
+      if statuses[id] != :unresolved { continue }
+      status = judge(parts[id], statuses)
+      if status == :unresolved { continue }
+      statuses[id] = status
+      affected.extend(dependents[id])
+    }
+
+    pending = affected.keys()
+  }
+
+  statuses
+}
+
+// Whether `moved` holds the same ids as `ids`, in any order, after each has gone to its new place.
+pub spec fn are_moved(ids: [Size], moved: [Size], places: [Size]) -> Bool {
+  (every id in ids { id < places.size and moved.has(places[id]) }) and every each in moved {
+    any id in ids { id < places.size and each == places[id] }
+  }
+}
+
+// Whether each part of `first` is in `second` too, at the position that `places` gives.
+pub spec fn is_reordered(first: [Part], second: [Part], places: [Size]) -> Bool {
+  places.size == first.size and every id, part in first {
+    places[id] < second.size
+      and are_moved(part.needs, second[places[id]].needs, places)
+      and are_moved(part.reasons, second[places[id]].reasons, places)
+      and are_moved(part.objections, second[places[id]].objections, places)
+  }
+}
+
+pub spec fn at_places(statuses: [Status], places: [Size]) -> [Status] {
+  require every place in places { place < statuses.size }
+
+  places.map(place => statuses[place])
+}
+
+proof fn reading_survives_reordering(
+  first: [Part],
+  second: [Part],
+  places: [Size],
+  reading: [Status],
+) {
+  require is_reordered(first, second, places), is_reading(second, reading)
+  claim is_reading(first, at_places(reading, places))
+}
+
+pub proof fn order_never_changes_a_status(
+  first: [Part],
+  second: [Part],
+  there: [Size],
+  back: [Size],
+  ours: [Status],
+  theirs: [Status],
+) {
+  require is_reordered(first, second, there), is_reordered(second, first, back)
+  require every id, place in there { back[place] == id }
+  require is_outcome(first, ours), is_outcome(second, theirs)
+  require ours.size <= 1 << 48, theirs.size <= 1 << 48  // No list in a program is longer.
+  claim every id, place in there { ours[id] == theirs[place] }
+
+  reading_survives_reordering(first, second, there, theirs)
+  reading_survives_reordering(second, first, back, ours)
+  prove is_confirmed_by(ours, at_places(theirs, there))
+  prove is_confirmed_by(theirs, at_places(ours, back))
+}
+
+// Nobody's point is marked as answered unless someone has objected to something.
+pub proof fn nothing_falls_without_an_objection(parts: [Part]) {
+  require every part in parts { part.objections.is_empty() }
+  require every part in parts {
+    every id in part.needs + part.reasons { id < parts.size }
+  }
+
+  claim not settle(parts).has(:answered)
+
+  prove is_reading(parts, parts.map(_ => Status.standing))
+}
