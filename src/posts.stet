@@ -1,0 +1,114 @@
+// Reads the text of a debate into posts. Names stay as they were written, since a post may refer to
+// one that comes later.
+import unicode
+
+pub type Stance = supports | challenges
+
+// A line such as `supports move with lease` or `challenges rent + lease -> move`.
+pub data Relation {
+  line: Int,
+  stance: Stance,
+  // The groups of names between the arrows. The last holds one name.
+  target: List<List<Text>>,
+  partners: List<Text>,
+}
+
+pub data Post {
+  line: Int,
+  is_proposal: Bool,
+  name: Text,
+  author: Text?,
+  text: Text,
+  relations: List<Relation> = [],
+}
+
+pub data Thread { title: Text? = none, posts: List<Post> = [] }
+pub data Mistake { line: Int, message: Text }
+
+fn is_name_char(c: Char) -> Bool {
+  c is '-' | '_'
+    or unicode.is_letter(c)
+    or unicode.is_digit(c)
+    or unicode.category(c).label.starts_with("M")
+}
+
+fn read_name(line: Int, text: Str) -> Text {
+  name = text.trim()
+  if name.is_empty() { fail Mistake { line, message: "a name is missing" } }
+  if name == "with" { fail Mistake { line, message: "'with' can't be a name" } }
+  if not name.char_list().all(is_name_char) {
+    fail Mistake {
+      line,
+      message: "'{name}' isn't a name, which is one word of letters, digits, - and _",
+    }
+  }
+
+  name
+}
+
+fn read_names(line: Int, text: Str) -> List<Text> {
+  text.split('+').map(name => read_name(line, name))
+}
+
+fn read_relation(line: Int, stance: Stance, text: Str) -> Relation {
+  (chain, joined) = text.cut_text(" with ")
+  target = chain.split_text("->").map(group => read_names(line, group))
+  if target[target.size - 1].size > 1 {
+    fail Mistake { line, message: "a line has one target, so give each point a line of its own" }
+  }
+
+  if stance == :supports and target.size > 1 {
+    fail Mistake {
+      line,
+      message: "a connection can be challenged, but only a point can be supported",
+    }
+  }
+
+  partners: List<Text> = if joined is some(names) { read_names(line, names) } else { [] }
+  Relation { line, stance, target, partners }
+}
+
+// A colon only ends the heading if a space follows it, so that an author can add a time.
+fn read_post(line: Int, kind: Str, rest: Str) -> Post {
+  (heading, some(text)) = rest.cut_text(": ") else fail Mistake {
+    line,
+    message: "expected '{kind} NAME: TEXT' or '{kind} NAME by AUTHOR: TEXT'",
+  }
+
+  (name, author) = heading.trim().cut_text(" by ")
+  Post { line, is_proposal: kind == "proposal", name: read_name(line, name), author, text }
+}
+
+// The words of `text` are separated by single spaces.
+fn Thread.add_line(edit self, line: Int, text: Str) {
+  (keyword, after) = text.cut(' ')
+  rest = after else ""
+  if keyword == "title:" {
+    if @title is not none { fail Mistake { line, message: "there's already a title" } }
+    if rest.is_empty() { fail Mistake { line, message: "the title is empty" } }
+    @title = rest
+  } else if keyword is "proposal" | "point" {
+    @posts.push(read_post(line, keyword, rest))
+  } else if Stance.from_name(keyword) is some(stance) {
+    edit post = @posts.last()
+      else fail Mistake { line, message: "'{keyword}' has to come below a point" }
+    post.relations.push(read_relation(line, stance, rest))
+  } else {
+    fail Mistake {
+      line,
+      message: "expected 'title:', 'proposal', 'point', 'supports' or 'challenges', but found '{keyword}'",
+    }
+  }
+}
+
+pub fn read(input: [u8]) -> Thread {
+  var thread = Thread {}, line = 0
+  for bytes in (input.strip_prefix("\u{feff}") else input).split('\n') {
+    line += 1
+    written = bytes.utf8() else fail Mistake { line, message: "the line isn't UTF-8" }
+    text = unicode.words(written).join(" ")
+    if not text.is_empty() and not text.starts_with("#") { thread.add_line(line, text) }
+  }
+
+  thread
+}
