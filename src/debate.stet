@@ -1,0 +1,144 @@
+// Joins posts into a debate of points and connections. Both are numbered in the order of their
+// names, so nothing that's made from a Debate can depend on the order of posting.
+import unicode
+import ./posts { Mistake, Post, Relation, Stance, Thread }
+
+pub data Point {
+  name: Text,
+  author: Text?,
+  text: Text,
+  is_proposal: Bool,
+  // The connections that support it, and those that challenge it.
+  reasons: List<Size> = [],
+  objections: List<Size> = [],
+}
+
+pub type Target = point(Size) | connection(Size)
+
+pub data Connection {
+  // The points that it starts from. If there are several, they only work together.
+  sources: List<Size>,
+  stance: Stance,
+  target: Target,
+  // The point that it leads to in the end, and how many other connections are on the way there.
+  subject: Size,
+  depth: Size,
+  objections: List<Size> = [],
+}
+
+// A connection always comes after the one that it challenges.
+pub type Debate {
+  pub readonly title: Text?,
+  pub readonly points: List<Point>,
+  pub readonly connections: List<Connection> = [],
+}
+
+// The groups of points in `a + b -> c -> d`, which identify a connection however it was written.
+type Chain = List<List<Size>>
+
+data Stated { chain: Chain, stance: Stance, line: Int }
+
+fn find_points(ids: Map<Text, Size>, names: [Text], line: Int) -> List<Size> {
+  var found = names.map(name => {
+    ids.get(unicode.name_key(name))
+      else fail Mistake { line, message: "no point is named '{name}'" }
+  })
+
+  found.sort()
+  found.dedup()
+  found
+}
+
+fn resolve(ids: Map<Text, Size>, post: Post, relation: Relation) -> Stated {
+  var chain: Chain = [find_points(ids, relation.partners + [post.name], relation.line)]
+  for names in relation.target { chain.push(find_points(ids, names, relation.line)) }
+  Stated { chain, stance: relation.stance, line: relation.line }
+}
+
+fn Debate.spell(self, chain: [List<Size>]) -> Text {
+  chain.map(group => group.map(id => @points[id].name).join(" + ")).join(" -> ")
+}
+
+// The likeliest slip is to name just one of the joint reasons, so this looks for their bracket.
+fn Debate.describe_missing(self, chain: [List<Size>], known: [Chain]) -> Text {
+  message = "there's no connection '{@spell(chain)}'"
+  similar =
+    known.first_where(other => other[1..] == chain[1..] and other[0].any(id => chain[0].has(id)))
+  if similar is some(other) { "{message}, but there is '{@spell(other)}'" } else { message }
+}
+
+fn Debate.connect(edit self, stated: Stated, target: Target) {
+  id = @connections.size
+  match target {
+    :point(point) if stated.stance == :supports => @points[point].reasons.push(id)
+    :point(point) => @points[point].objections.push(id)
+    :connection(connection) => @connections[connection].objections.push(id)
+  }
+
+  @connections.push(Connection {
+    sources: stated.chain[0],
+    stance: stated.stance,
+    target,
+    subject: stated.chain[stated.chain.size - 1][0],
+    depth: stated.chain.size - 2,
+  })
+}
+
+fn Debate.connect_all(edit self, statements: [Stated]) {
+  var ids = Map<Chain, Size>()
+  for stated in statements.sorted_by(each => (each.chain.size, each.chain[..])) {
+    line = stated.line
+    if ids.get(stated.chain) is some(id) {
+      if @connections[id].stance == stated.stance { continue }
+      fail Mistake { line, message: "'{@spell(stated.chain)}' is both a support and a challenge" }
+    }
+
+    rest: Chain = copy stated.chain[1..]
+    target: Target = if rest.size == 1 {
+      :point(rest[0][0])
+    } else {
+      :connection(ids.get(rest)
+        else fail Mistake { line, message: @describe_missing(rest, ids.keys()) })
+    }
+
+    ids[stated.chain] = @connections.size
+    @connect(stated, target)
+  }
+}
+
+pub fn Debate.new(thread: Thread) -> Debate {
+  var debate = Debate { title: thread.title, points: [] }, ids = Map<Text, Size>()
+  for post in thread.posts.sorted_by(each => unicode.name_key(each.name)) {
+    key = unicode.name_key(post.name)
+    if ids.has(key) {
+      fail Mistake { line: post.line, message: "there's already a point named '{post.name}'" }
+    }
+
+    ids[key] = debate.points.size
+    debate.points.push(Point {
+      name: post.name,
+      author: post.author,
+      text: post.text,
+      is_proposal: post.is_proposal,
+    })
+  }
+
+  debate.connect_all(
+    thread.posts.flat_map(post => post.relations.map(relation => resolve(ids, post, relation)))
+  )
+  debate
+}
+
+pub fn read(input: [u8]) -> Debate { Debate.new(posts.read(input)) }
+
+// Returns a connection's name as a post would write it, such as `rent + lease -> move`.
+pub fn Debate.connection_name(self, id: Size) -> Text {
+  var chain: Chain = [], target = Target.connection(id)
+  while target is :connection(next) {
+    chain.push(@connections[next].sources)
+    target = @connections[next].target
+  }
+
+  chain.push([@connections[id].subject])
+  @spell(chain)
+}
