@@ -1,0 +1,83 @@
+// Measures and wraps text. An SVG can't do that for itself, so the map asks for Helvetica or a font
+// with the same widths, and this module knows what those are.
+import unicode
+import unicode/wrapping
+
+pub data Font { size: Int, is_bold: Bool = false }
+
+// The widths of the characters from the space to the tilde, in hundredths of the font's size.
+const regular_widths: List<Int> = [
+  28, 28, 36, 56, 56, 89, 67, 20, 34, 34, 39, 59, 28, 34, 28, 28, 56, 56, 56, 56, 56, 56, 56, 56,
+  56, 56, 28, 28, 59, 59, 59, 56, 102, 67, 67, 73, 73, 67, 62, 78, 73, 28, 50, 67, 56, 84, 73, 78,
+  67, 78, 73, 67, 62, 73, 67, 95, 67, 67, 62, 28, 28, 28, 47, 56, 34, 56, 56, 50, 56, 56, 28, 56,
+  56, 23, 23, 50, 23, 84, 56, 56, 56, 56, 34, 50, 28, 56, 50, 73, 50, 50, 50, 34, 26, 34, 59,
+]
+
+const bold_widths: List<Int> = [
+  28, 34, 48, 56, 56, 89, 73, 24, 34, 34, 39, 59, 28, 34, 28, 28, 56, 56, 56, 56, 56, 56, 56, 56,
+  56, 56, 34, 34, 59, 59, 59, 62, 98, 73, 73, 73, 73, 67, 62, 78, 73, 28, 56, 73, 62, 84, 73, 78,
+  67, 78, 73, 67, 62, 73, 67, 95, 67, 67, 62, 34, 28, 34, 59, 56, 34, 56, 62, 56, 62, 56, 34, 62,
+  62, 28, 28, 56, 28, 89, 62, 62, 62, 62, 39, 56, 34, 62, 56, 78, 56, 56, 50, 39, 28, 39, 59,
+]
+
+// Beyond Latin letters and their accents, the viewer chooses the font, so these are roomy guesses.
+fn Font.grapheme_width(self, grapheme: Str) -> Int {
+  base = if grapheme.is_ascii() { grapheme[0] } else { unicode.nfd(grapheme)[0] }
+  if base is ' '..='~' {
+    return if @is_bold { bold_widths[base - ' '] } else { regular_widths[base - ' '] }
+  }
+
+  if unicode.display_width(grapheme) > 1 {
+    125
+  } else if grapheme.char_list().all(unicode.is_lower) {
+    72
+  } else {
+    100
+  }
+}
+
+// The width in pixels.
+pub fn Font.measure(self, text: Str) -> F64 {
+  var hundredths = 0
+  for grapheme in unicode.graphemes(text) { hundredths += @grapheme_width(grapheme) }
+  F64(hundredths * @size) / 100.0
+}
+
+pub fn Font.line_height(self) -> Int { @size * 4 / 3 }
+
+// Breaks at spaces, and inside a word only if it's too wide for a line of its own.
+pub fn Font.wrap(self, text: Str, width: Int) -> List<Text> {
+  var lines = List<Text>()
+  for row in wrapping.at_spaces(text, F64(width), word => @measure(word)) {
+    var line = "", hundredths = 0
+    for grapheme in unicode.graphemes(row) {
+      more = @grapheme_width(grapheme)
+      if (hundredths + more) * @size > width * 100 and not line.is_empty() {
+        lines.push(replace(edit line, ""))
+        hundredths = 0
+      }
+
+      line.add(grapheme)
+      hundredths += more
+    }
+
+    lines.push(line)
+  }
+
+  lines
+}
+
+const ten = Font { size: 10 }
+
+expect ten.measure("Wil") == 14.1
+expect ten.measure("é") == ten.measure("e")
+expect ten.wrap("one two three", 40) == ["one two", "three"]
+expect ten.wrap("a mmmmmm", 40) == ["a", "mmmm", "mm"]
+expect ten.wrap("家賃が安い", 40) == ["家賃が", "安い"]
+
+test "wrapping loses nothing, and every line fits" (text: Text, is_bold: Bool) {
+  font = Font { size: 13, is_bold }
+  lines = font.wrap(unicode.words(text).join(" "), 60)
+  expect lines.all(line => font.measure(line) <= 60.0)
+  expect lines.join("").replace(" ", "") == unicode.words(text).join("")
+}
