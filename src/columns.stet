@@ -1,0 +1,203 @@
+// Places the cards, the risers and the lanes' edges across the page, on a grid of narrow columns.
+import ./debate { Debate }
+import ./order
+import ./packing { Block, Packing, Room }
+import ./plan { Plan }
+import ./risers { Riser }
+
+// These are odd, so that a card has a middle column.
+pub const point_columns = 11
+pub const proposal_columns = 15
+
+// The longest chain of replies that moves as one when its top or its bottom does.
+const rounds = 8
+
+// Lines can meet a card in any of its columns but the first and the last.
+pub data Span { first: Int, last: Int }
+
+pub fn Span.middle(self) -> Int { (@first + @last).floor_div(2) }
+
+// `edges` has the column on each lane's left, and then the one on the last lane's right.
+pub data Columns { cards: List<Span>, risers: List<Int>, edges: List<Int> }
+
+// The blocks are the cards, then the risers and then the edges. Even layers are rows, and odd ones
+// are gaps.
+type Board {
+  debate: read Debate,
+  plan: read Plan,
+  risers: [Riser],
+  blocks: List<Block>,
+  positions: List<Int> = [],
+}
+
+fn Board.first_riser(self) -> Size { @debate.points.size }
+fn Board.first_edge(self) -> Size { @debate.points.size + @risers.size }
+
+fn Board.span(self, id: Size) -> Span {
+  Span { first: @positions[id], last: @positions[id] + @blocks[id].width - 1 }
+}
+
+fn Board.middle(self, id: Size) -> Int { @span(id).middle() }
+
+// A card grows if it needs more columns for its lines.
+fn make_blocks(debate: Debate, plan: Plan, risers: [Riser]) -> List<Block> {
+  var lines_above = List.filled(debate.points.size, 0)
+  var lines_below = List.filled(debate.points.size, 0)
+  for riser in risers {
+    if riser.card_above(debate) is some(id) { lines_below[id] += 1 }
+    if riser.leg_of is none {
+      for id in riser.sources_below(debate, plan) { lines_above[id] += 1 }
+    }
+  }
+
+  var blocks = List<Block>()
+  for id, point in debate.points {
+    usual = if point.is_proposal { proposal_columns } else { point_columns }
+    layer = 2 * plan.spots[id].row
+    blocks.push(Block {
+      first_layer: layer,
+      last_layer: layer,
+      width: max(usual, max(lines_above[id], lines_below[id]) + 2),
+    })
+  }
+
+  for riser in risers {
+    blocks.push(Block {
+      first_layer: 2 * riser.top_gap + 1,
+      last_layer: 2 * riser.foot_gap + 1,
+      width: 1,
+    })
+  }
+
+  last_layer = blocks.map(block => block.last_layer).max() else 0
+  blocks.grow_by(plan.lanes.size + 1, Block { first_layer: 0, last_layer, width: 1 })
+  blocks
+}
+
+// The card that a riser should be in line with, or one of them if there's a bracket.
+fn Board.anchor(self, riser: Riser) -> Size {
+  if riser.leg_of is some(source) { return source }
+  below = riser.sources_below(@debate, @plan)
+  if below.is_empty() {
+    @debate.connections[riser.connection].subject
+  } else {
+    below[below.size / 2]
+  }
+}
+
+// The blocks that need room in a row, from left to right. That leaves out the risers that keep to
+// one gap.
+fn Board.first_order(self) -> List<Size> {
+  var ranks = List.filled(@debate.points.size, 0)
+  for rank, id in order.left_to_right(@debate, @plan) { ranks[id] = rank }
+
+  var keyed = List<((Int, Int, Int), Size)>()
+  for id, spot in @plan.spots { keyed.push(((spot.lane, ranks[id], -1), id)) }
+  for at, riser in @risers {
+    if riser.top_gap == riser.foot_gap { continue }
+    anchor = @anchor(riser)
+    subject = @debate.connections[riser.connection].subject
+    keyed.push(((@plan.spots[anchor].lane, ranks[anchor], ranks[subject]), @first_riser() + at))
+  }
+
+  for lane in 0..=@plan.lanes.size { keyed.push(((lane, -1, -1), @first_edge() + lane)) }
+  keyed.sorted().map(each => each.1)
+}
+
+// Holds the chosen blocks where they are, and lets the others go anywhere between the outer edges.
+fn Board.room(self, is_held: fn(Size) -> Bool) -> Room {
+  end = @positions[@blocks.size - 1]
+  Room {
+    least: List.filled_by(@blocks.size, id => if is_held(id) { @positions[id] } else { 0 }),
+    most: List.filled_by(@blocks.size, id => if is_held(id) { @positions[id] } else { end }),
+  }
+}
+
+// Centers each card on its relatives, and each proposal in its lane.
+fn Board.center_cards(edit self, packing: Packing, room: Room, relatives: [List<Size>]) {
+  var wishes = List<Int?>.filled(@blocks.size, none)
+  for id, spot in @plan.spots {
+    middles = if @debate.points[id].is_proposal {
+      [@middle(@first_edge() + spot.lane), @middle(@first_edge() + spot.lane + 1)]
+    } else {
+      relatives[id].map(other => @middle(other))
+    }
+
+    shift = if middles.is_empty() { 0 } else { middles.sum() / middles.size - @middle(id) }
+    wishes[id] = @positions[id] + shift
+  }
+
+  @positions = packing.spread_within(wishes, room)
+}
+
+// Each lane is as narrow as it can be, and within it, replies gather below what they reply to.
+fn Board.place_cards(edit self, packing: Packing) {
+  var above = List.filled(@debate.points.size, List<Size>())
+  var below = List.filled(@debate.points.size, List<Size>())
+  for connection in @debate.connections {
+    subject = @plan.spots[connection.subject]
+    if @debate.points[connection.subject].is_proposal { continue }
+    for source in connection.sources {
+      if @plan.spots[source].lane == subject.lane and @plan.spots[source].row > subject.row {
+        above[source].push(connection.subject)
+        below[connection.subject].push(source)
+      }
+    }
+  }
+
+  @positions = packing.push_right(List.filled(@blocks.size, 0))
+  room = @room(id => id >= @first_edge())
+  @positions = packing.spread_within(List<Int?>.filled(@blocks.size, none), room)
+  for _ in 0..rounds { @center_cards(packing, room, above) }
+  for _ in 0..rounds { @center_cards(packing, room, below) }
+  for _ in 0..rounds { @center_cards(packing, room, above) }
+}
+
+// Returns the column that a riser would like, and a number that sorts those that want the same one.
+fn Board.riser_wish(self, riser: Riser) -> (Int, Int) {
+  connection = @debate.connections[riser.connection]
+  middles = riser.sources_below(@debate, @plan).map(id => @middle(id))
+  if riser.leg_of is none and middles.min() is some(left) and middles.max() is some(right) {
+    return ((left + right) / 2, @middle(connection.subject))
+  }
+
+  // This is one arm of a U. It keeps to the side that the other arm is on, and two such Us nest.
+  card = @span(@anchor(riser))
+  other = if riser.leg_of is none { connection.sources[0] } else { connection.subject }
+  if @middle(other) < card.middle() {
+    (card.first + 2, -riser.connection)
+  } else {
+    (card.last - 2, riser.connection)
+  }
+}
+
+// Risers that cross a row take the nearest free column. Then the others are slipped in, which only
+// moves a card if a gap is too crowded.
+fn Board.place_risers(edit self, packing: Packing) {
+  first = @first_riser()
+  var wishes = List<Int?>.filled(@blocks.size, none), ties = List.filled(@blocks.size, 0)
+  for at, riser in @risers {
+    (column, tie) = @riser_wish(riser)
+    wishes[first + at] = column
+    ties[first + at] = tie
+  }
+
+  @positions = packing.spread_within(wishes, @room(id => not first <= id < @first_edge()))
+  by_column = List<Size>.filled_by(@blocks.size, id => id).sorted_by(id => (@middle(id), ties[id]))
+  @positions = Packing.of(@blocks, by_column).spread(@positions)
+}
+
+pub fn Columns.of(debate: Debate, plan: Plan, risers: [Riser]) -> Columns {
+  var board = Board { debate, plan, risers, blocks: make_blocks(debate, plan, risers) }
+  packing = Packing.of(board.blocks, board.first_order())
+  board.place_cards(packing)
+  board.place_risers(packing)
+
+  origin = board.positions.min() else 0
+  for edit position in board.positions { position -= origin }
+  Columns {
+    cards: List.filled_by(debate.points.size, id => board.span(id)),
+    risers: board.positions[board.first_riser()..board.first_edge()],
+    edges: board.positions[board.first_edge()..],
+  }
+}
