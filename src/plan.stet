@@ -49,15 +49,22 @@ fn find_groups(debate: Debate, subjects: [List<Size>]) -> List<List<Int>> {
   graph.Graph.of_lists(edges).strongly_connected_components().to_lists()
 }
 
-// A point that only bears on its own group takes the reach of the whole group.
+// A point that bears directly on several proposals belongs between those, wherever else it leads.
+// One that only bears on its own group takes the reach of the whole group.
 fn find_reaches(proposals: [Size], subjects: [List<Size>], groups: [List<Int>]) -> List<Reach?> {
-  var reaches = List<Reach?>.filled(subjects.size, none)
-  for place, id in proposals { reaches[id] = Reach { first: place, last: place } }
+  var places = List<Reach?>.filled(subjects.size, none)
+  for place, id in proposals { places[id] = Reach { first: place, last: place } }
+
+  var reaches = copy places
   for members in groups {
     own = members.map(id => {
-      var reach = reaches[id]
-      for subject in subjects[id] { reach = widen(reach, reaches[subject]) }
-      reach
+      var direct = places[id], indirect = places[id]
+      for subject in subjects[id] {
+        direct = widen(direct, places[subject])
+        indirect = widen(indirect, reaches[subject])
+      }
+
+      if direct is some(reach) and reach.first < reach.last { direct } else { indirect }
     })
 
     var whole: Reach? = none

@@ -31,6 +31,12 @@ test "proposals that share a reason become neighbors" {
     == "a:1,1 p:0,0 q:0,3 r:0,2"
 }
 
+test "a reason stays between its own proposals when it also leads to others" {
+  proposals = "proposal p: P\nproposal q: Q\nproposal r: R\nproposal s: S\n"
+  shared = "point a: A\nsupports p\nsupports q\npoint b: B\nsupports r\nsupports s\nsupports a"
+  expect places(proposals + shared) == "a:1,1 b:2,4 p:0,0 q:0,2 r:0,3 s:0,5"
+}
+
 test "a circle keeps to one row, and each side keeps its own lane" {
   expect places(
     "proposal p: P\nproposal q: Q\npoint a: A\nsupports p\nchallenges b\npoint b: B\nsupports q\nchallenges a"

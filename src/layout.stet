@@ -1,0 +1,225 @@
+// Lays the whole map out in pixels. Lines turn only in the gaps between rows, where each level
+// stretch has a height of its own, so no line crosses a card or runs along another.
+import ./columns { Columns }
+import ./debate { Debate }
+import ./packing { Block, Packing }
+import ./plan { LaneKind, Plan }
+import ./ports { Ports, column_width, column_x }
+import ./risers { Riser }
+
+// An arrowhead needs a straight stretch below its card.
+const space_below_row = 18
+const space_above_row = 8
+const least_gap = 30
+
+pub data Vertex { x: Int, y: Int }
+pub data Frame { x: Int, y: Int, width: Int, height: Int }
+pub data Lane { kind: LaneKind, x: Int, width: Int }
+
+// Each branch runs from a source's card to the first vertex of the stem, and the stem runs on to
+// the target. Several branches make a bracket.
+pub data Wire { branches: List<List<Vertex>>, stem: List<Vertex> }
+
+pub data Layout {
+  width: Int,
+  height: Int,
+  lanes: List<Lane>,
+  cards: List<Frame>,
+  wires: List<Wire>,
+}
+
+// The kinds of level stretch, in their order from the top of a gap. A head leads to the card above,
+// a hook to another line, and a foot or a bracket to the sources.
+table RunKind | height: Size {
+  head        | 12
+  hook        | 24
+  foot        | 12
+  bracket     | 28
+}
+
+// Of two runs of a kind that overlap, the one of lower rank is drawn higher.
+data Run { gap: Size, kind: RunKind, left: Int, right: Int, rank: (Int, Int) }
+
+// This rank lets parallel lines turn without crossing each other.
+fn turn(gap: Size, kind: RunKind, upper_x: Int, lower_x: Int) -> Run {
+  rank = (1, if lower_x > upper_x { -upper_x } else { upper_x })
+  Run { gap, kind, left: min(upper_x, lower_x), right: max(upper_x, lower_x), rank }
+}
+
+// Where a riser's line ends: at a card, or at the stem that it challenges.
+fn tip_x(debate: Debate, risers: [Riser], ports: Ports, id: Size) -> Int {
+  if ports.heads[id] is some(x) { return x }
+  :connection(target) =
+    debate.connections[risers[id].connection].target else panic("a line to a point has a port")
+  ports.risers[target]
+}
+
+// Returns the run at the top of each riser, and then the one at the foot of each connection.
+fn find_runs(debate: Debate, risers: [Riser], ports: Ports) -> List<Run> {
+  var runs = List<Run>(), ends = copy ports.feet
+  for id, riser in risers {
+    run = turn(riser.top_gap, :head, tip_x(debate, risers, ports, id), ports.risers[id])
+    depth = debate.connections[riser.connection].depth
+    runs.push(
+      if ports.heads[id] is none {
+        Run { ..run, kind: :hook, rank: (depth, run.left - run.right) }
+      } else {
+        run
+      }
+    )
+    ends[riser.connection].push(ports.risers[id])
+  }
+
+  for id, xs in ends {
+    gap = risers[id].foot_gap
+    sorted = xs.sorted()
+    left = sorted[0]
+    right = sorted[sorted.size - 1]
+    runs.push(
+      if debate.connections[id].sources.size > 1 {
+        Run { gap, kind: :bracket, left, right, rank: (0, left - right) }
+      } else if ports.feet[id].first() is some(x) {
+        turn(gap, :foot, ports.risers[id], x)
+      } else {
+        Run { gap, kind: :foot, left, right, rank: (0, right - left) }
+      }
+    )
+  }
+
+  runs
+}
+
+// The height at which each row's cards begin, and that of each run.
+data Levels { rows: List<Int>, runs: List<Int>, bottom: Int }
+
+// This packs down the page, with the columns as the layers. The blocks are the runs, the rows, and
+// below each row a spacer in a spare column. A line that doesn't turn takes no room.
+fn find_levels(runs: [Run], row_heights: [Int], column_count: Size) -> Levels {
+  var blocks = runs.map(run => Block {
+    first_layer: run.left / column_width,
+    last_layer: run.right / column_width,
+    width: run.kind.height,
+  })
+
+  var keyed = List<((Int, Int, (Int, Int)), Size)>()
+  for id, run in runs {
+    if run.left < run.right { keyed.push(((run.gap, Int(run.kind), run.rank), id)) }
+  }
+
+  // An empty row at the end closes the last gap.
+  var row_ids = List<Size>()
+  for row, height in row_heights + [0] {
+    row_ids.push(blocks.size)
+    keyed.push(((row, -2, (0, 0)), blocks.size))
+    blocks.push(Block {
+      first_layer: 0,
+      last_layer: column_count,
+      width: space_above_row + height + space_below_row,
+    })
+
+    keyed.push(((row, -1, (0, 0)), blocks.size))
+    blocks.push(Block {
+      first_layer: column_count,
+      last_layer: column_count,
+      width: if row + 1 < row_heights.size { least_gap } else { 0 },
+    })
+  }
+
+  packing = Packing.of(blocks, keyed.sorted().map(each => each.1))
+  highest = packing.push_right(List.filled(blocks.size, 0))
+  var most = copy highest
+  for id, run in runs { most[id] = highest[row_ids[run.gap + 1]] }
+  lowest = packing.push_left(most)
+  Levels {
+    rows: row_ids.map(id => highest[id] + space_above_row),
+    runs: List.filled_by(
+      runs.size,
+      id => runs[id].kind.height / 2 + match runs[id].kind {
+        :head => highest[id]
+        :hook => (highest[id] + lowest[id]) / 2
+        :foot | :bracket => lowest[id]
+      },
+    ),
+    bottom: highest[row_ids[row_heights.size]],
+  }
+}
+
+fn find_wires(
+  debate: Debate,
+  risers: [Riser],
+  ports: Ports,
+  runs: [Run],
+  levels: Levels,
+  row_heights: [Int],
+) -> List<Wire> {
+  var wires = List<Wire>()
+  for id, riser in risers {
+    x = ports.risers[id]
+    row_below = levels.rows[riser.foot_gap + 1]
+    row_above = levels.rows[riser.top_gap] + row_heights[riser.top_gap]
+    foot = risers.size + riser.connection
+    foot_y = if runs[foot].left < runs[foot].right { levels.runs[foot] } else { row_below }
+    meeting = Vertex { x: ports.risers[riser.connection], y: foot_y }
+
+    var path: List<Vertex> = [Vertex { x, y: foot_y }]
+    tip = tip_x(debate, risers, ports, id)
+    if tip != x {
+      path.extend([Vertex { x, y: levels.runs[id] }, Vertex { x: tip, y: levels.runs[id] }])
+    }
+
+    if ports.heads[id] is not none { path.push(Vertex { x: tip, y: row_above }) }
+
+    if riser.leg_of is none {
+      branches = ports.feet[id].map(port => {
+        var branch: List<Vertex> = [
+          Vertex { x: port, y: row_below },
+          Vertex { x: port, y: foot_y },
+          meeting,
+        ]
+        branch.dedup()
+        branch
+      })
+
+      wires.push(Wire { branches, stem: path })
+    } else {
+      wires[riser.connection].branches.push(path.reversed() + [meeting])
+    }
+  }
+
+  wires
+}
+
+// `card_height` is given a point and the width of its card. A row is as tall as its tallest card.
+pub fn Layout.of(debate: Debate, card_height: fn(Size, Int) -> Int) -> Layout {
+  plan = Plan.of(debate)
+  upright = risers.find(debate, plan)
+  columns = Columns.of(debate, plan, upright)
+  ports = Ports.of(debate, plan, upright, columns)
+
+  widths = columns.cards.map(card => (card.last - card.first) * column_width)
+  var row_heights = List<Int>()
+  for id, spot in plan.spots {
+    row_heights.grow_to(spot.row + 1, 0)
+    row_heights[spot.row] = max(row_heights[spot.row], card_height(id, widths[id]))
+  }
+
+  column_count = columns.edges[plan.lanes.size] + 1
+  runs = find_runs(debate, upright, ports)
+  levels = find_levels(runs, row_heights, column_count)
+  Layout {
+    width: column_count * column_width,
+    height: levels.bottom,
+    lanes: List.filled_by(plan.lanes.size, at => Lane {
+      kind: plan.lanes[at],
+      x: column_x(columns.edges[at]),
+      width: (columns.edges[at + 1] - columns.edges[at]) * column_width,
+    }),
+    cards: List.filled_by(widths.size, id => Frame {
+      x: column_x(columns.cards[id].first),
+      y: levels.rows[plan.spots[id].row],
+      width: widths[id],
+      height: row_heights[plan.spots[id].row],
+    }),
+    wires: find_wires(debate, upright, ports, runs, levels, row_heights),
+  }
+}
