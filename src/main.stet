@@ -1,4 +1,4 @@
-// The command: reads a written debate, and prints or saves what stands.
+// The command: reads a written debate, and prints or saves its map.
 import cli
 import io
 import system
@@ -6,11 +6,14 @@ import ./debate
 import ./outcome { Outcome }
 import ./posts { Mistake }
 import ./report
+import ./svg
 
-// Shows which points of a written debate still stand. Reads standard input if there's no FILE.
+// Draws a written debate as an SVG map that shows which points still stand. Reads standard input if
+// there's no FILE.
 data Options {
   file: cli.FileOrDash?,
   out: cli.File?,  // save to this file, in place of printing
+  text: Bool,      // list the statuses as text, in place of the map
 }
 
 Options is cli.Cli { file as "FILE", out as "-o --out" }
@@ -36,7 +39,8 @@ fn run(options: Options) {
     fail Failure { exit_code: 1, message: "the debate has no points" }
   }
 
-  output = report.write(read, Outcome.of(read))
+  outcome = Outcome.of(read)
+  output = if options.text { report.write(read, outcome) } else { svg.draw(read, outcome) }
   io.save_or_print(options.out?.path(), add => add(output)) catch e {
     fail Failure { exit_code: 3, message: "couldn't write the output: {e}" }
   }

@@ -43,15 +43,17 @@ fn refusal(exit_code: u8, message: Str) -> CommandResult {
 
 test "lists the statuses of a file or of standard input" with scenarios {
   with_tool(() => {
-    expect run_command("in") == CommandResult { stdout: lease_report }
-    expect run_command(each("", "-"), input: lease) == CommandResult { stdout: lease_report }
+    expect run_command("in --text") == CommandResult { stdout: lease_report }
+    expect run_command(each("--text", "- --text"), input: lease)
+      == CommandResult { stdout: lease_report }
   })
 }
 
 test "saves what it would have printed" with scenarios {
   with_tool(() => {
     expect run_command("in -o old") == CommandResult {}
-    expect read_file("old") == run_command("in").stdout
+    map = run_command("in").stdout
+    expect map.starts_with("<svg") and read_file("old") == map
   })
 }
 
@@ -77,7 +79,7 @@ test "damaged input is read or refused, and never hangs" (position: u16, new_byt
   if new_byte is some(byte) { input[index] = byte } else { input.truncate(index) }
   _ = tasks.isolated(limits: tasks.Limits { cpu: :total(1s), memory: 1 << 28 }, () => {
     read = debate.read(input) catch _ { return 0 }
-    report.write(read, Outcome.of(read)).size
+    svg.draw(read, Outcome.of(read)).size
   })
 }
 

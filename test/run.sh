@@ -19,7 +19,7 @@ expect_text() {
 }
 
 printf 'proposal a: Yes\npoint b: No\n  challenges a\n' > in
-expect_exit 0 "$PROGRAM" in
+expect_exit 0 "$PROGRAM" in --text
 expect_text out 'answered    a: answered by b'
 
 echo 'supports a' > wrong

@@ -1,0 +1,27 @@
+<style>
+text { font-family: Helvetica, Arial, "Liberation Sans", sans-serif; fill: #1f2933 }
+.bold { font-weight: bold }
+.muted { fill: #5f6b76 }
+.page { fill: #fcfbf8 }
+.lane { fill: #f1efe9 }
+.lane.shared { fill: #e6edf6 }
+.lane.other { fill: none; stroke: #e0ddd4 }
+
+.paper { fill: #fff }
+.outline { fill: none; stroke-width: 1.5 }
+.icon { fill: none; stroke: #4a5560; stroke-width: 1.8; stroke-linecap: round; stroke-linejoin: round }
+.standing .outline { stroke: #24476b }
+.standing .band { fill: #24476b }
+.standing .icon { stroke: #fff }
+.standing .status { fill: #fff }
+.answered .paper { fill: #f6f5f2 }
+.answered .outline { stroke: #b9bcbf }
+.answered .band { fill: #dddedd }
+.answered .status, .answered .note { fill: #4a5560 }
+.answered .words { fill: #66707a }
+.unresolved .paper { fill: #fffaeb }
+.unresolved .outline { stroke: #b7800f; stroke-dasharray: 6 3 }
+.unresolved .band { fill: #f8d98a }
+.unresolved .icon { stroke: #6b4700 }
+.unresolved .status, .unresolved .note { fill: #6b4700 }
+</style>

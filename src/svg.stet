@@ -1,0 +1,71 @@
+// Draws the whole map.
+import markup
+import ./card { Card, Paragraph }
+import ./debate { Debate }
+import ./layout { Lane, Layout }
+import ./lettering { Font }
+import ./outcome { Outcome }
+import ./standing { Status }
+
+const style: Html = embed "style.html"
+const margin = 24
+const least_width = 760
+
+// How far a lane reaches above its first row.
+const lane_top = 14
+
+fn summary(outcome: Outcome) -> Text {
+  counts = Status.all.map(
+    status => "{outcome.points.count(each => each == status).with_commas()} {status.name}"
+  )
+  "{outcome.points.size.with_noun("point", "points")}: {counts.join(", ")}"
+}
+
+fn draw_lane(lane: Lane, height: Int) -> Html {
+  panel: Html = "<rect class='lane {lane.kind.name}' x='{lane.x + 4}' y='{-lane_top}' width='{lane.width - 8}' height='{height + lane_top}' rx='12'/>"
+  label = match lane.kind {
+    :proposal => return "{panel}\n"
+    :shared => "SHARED"
+    :other => "NOT TIED TO A PROPOSAL"
+  }
+
+  "{panel}<text class='muted bold' x='{lane.x + lane.width / 2}' y='23' font-size='11' letter-spacing='1' text-anchor='middle'>{label}</text>\n"
+}
+
+pub fn draw(debate: Debate, outcome: Outcome) -> Text {
+  cards = List.filled_by(debate.points.size, id => Card {
+    point: debate.points[id],
+    status: outcome.points[id],
+    note: outcome.point_note(debate, id),
+  })
+
+  layout = Layout.of(debate, (id, width) => cards[id].height(width))
+
+  var parts = List<Html>()
+  if debate.points.any(point => point.is_proposal) {
+    for lane in layout.lanes { parts.push(draw_lane(lane, layout.height)) }
+  }
+
+  for id, frame in layout.cards { parts.push(cards[id].draw(frame)) }
+
+  width = max(layout.width + 2 * margin, least_width)
+  left = margin + 14
+  title = debate.title else "Argument map"
+  heading = Paragraph("heading", Font { size: 26, is_bold: true }, title, width - 2 * left)
+  summary_top = margin + heading.height() + 2
+  subheading = Paragraph("muted", Font { size: 14 }, summary(outcome), width - 2 * left)
+  map_top = summary_top + subheading.height() + 18 + lane_top
+  height = map_top + layout.height + margin
+  page: Html = """
+    <svg xmlns='http://www.w3.org/2000/svg' width='{width}' height='{height}' viewBox='0 0 {width} {height}'>
+    <title>{title}</title>
+    {style}<rect class='page' width='{width}' height='{height}'/>
+    {heading.draw(left, margin)}
+    {subheading.draw(left, summary_top)}
+    <g transform='translate({(width - layout.width) / 2} {map_top})'>
+    {parts}</g>
+    </svg>
+
+    """
+  page.xml()
+}
