@@ -24,4 +24,17 @@ text { font-family: Helvetica, Arial, "Liberation Sans", sans-serif; fill: #1f29
 .unresolved .band { fill: #f8d98a }
 .unresolved .icon { stroke: #6b4700 }
 .unresolved .status, .unresolved .note { fill: #6b4700 }
+
+.supports { color: #13795b }
+.challenges { color: #c8401e }
+.supports.answered { color: #8fb8a9 }
+.challenges.answered { color: #dba493 }
+.line, .bracket, .casing, .plus { fill: none; stroke: currentColor; stroke-width: 2 }
+.bracket { stroke-width: 4 }
+.casing { stroke: #f1efe9; stroke-width: 7 }
+.unresolved .line { stroke-dasharray: 8 4 }
+.answered .line { stroke-dasharray: 0.1 5; stroke-linecap: round; stroke-width: 2.6 }
+.tip, .joint { fill: currentColor }
+.plus { stroke: #fff }
+.ring { fill: none; stroke: currentColor; stroke-width: 2 }
 </style>

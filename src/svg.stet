@@ -6,6 +6,7 @@ import ./layout { Lane, Layout }
 import ./lettering { Font }
 import ./outcome { Outcome }
 import ./standing { Status }
+import ./wire { Look }
 
 const style: Html = embed "style.html"
 const margin = 24
@@ -32,6 +33,22 @@ fn draw_lane(lane: Lane, height: Int) -> Html {
   "{panel}<text class='muted bold' x='{lane.x + lane.width / 2}' y='23' font-size='11' letter-spacing='1' text-anchor='middle'>{label}</text>\n"
 }
 
+// Lines that hold are drawn last, so that nothing cuts them but each other.
+fn draw_wires(debate: Debate, outcome: Outcome, layout: Layout) -> Html {
+  var lines = List<Html>(), marks = List<Html>()
+  for status in [Status.answered, Status.unresolved, Status.standing] {
+    for id, connection in debate.connections {
+      if outcome.connections[id] != status { continue }
+      look = Look { stance: connection.stance, status, ends_on_line: connection.depth > 0 }
+      note = outcome.connection_note(debate, id) else "holds"
+      lines.push(wire.draw_lines(layout.wires[id], look, "{debate.connection_name(id)}: {note}"))
+      marks.push(wire.draw_marks(layout.wires[id], look))
+    }
+  }
+
+  "{lines}{marks}"
+}
+
 pub fn draw(debate: Debate, outcome: Outcome) -> Text {
   cards = List.filled_by(debate.points.size, id => Card {
     point: debate.points[id],
@@ -46,6 +63,7 @@ pub fn draw(debate: Debate, outcome: Outcome) -> Text {
     for lane in layout.lanes { parts.push(draw_lane(lane, layout.height)) }
   }
 
+  parts.push(draw_wires(debate, outcome, layout))
   for id, frame in layout.cards { parts.push(cards[id].draw(frame)) }
 
   width = max(layout.width + 2 * margin, least_width)

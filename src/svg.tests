@@ -35,3 +35,20 @@ test "nothing that people write becomes markup" {
   map = map_of("title: <b>\npoint a by <b>: <b> & \u{1}")
   expect not map.contains("<b>") and map.contains("&lt;b&gt; &amp; \u{fffd}")
 }
+
+test "every connection is drawn once, with the model's status" (
+  proposals: List<Name>,
+  moves: List<Move>,
+) {
+  sample = Sample.of(proposals, moves)
+  statuses = sample.expected_statuses()
+  map = map_of(sample.text())
+  expect map.count("class='wire ") == sample.links.size
+  expect map.count("class='bracket'") == sample.links.count(link => link.sources.size > 1)
+  expect map.count("class='ring'") == sample.links.count(link => link.target.contains("->"))
+  for link in sample.links {
+    stance = if link.is_support { "supports" } else { "challenges" }
+    title = link.name().replace(">", "&gt;")
+    expect map.count("class='wire {stance} {statuses[link.name()]}'><title>{title}: ") == 1
+  }
+}
