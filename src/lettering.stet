@@ -36,19 +36,22 @@ fn Font.grapheme_width(self, grapheme: Str) -> Int {
   }
 }
 
-// The width in pixels.
-pub fn Font.measure(self, text: Str) -> F64 {
-  var hundredths = 0
-  for grapheme in unicode.graphemes(text) { hundredths += @grapheme_width(grapheme) }
-  F64(hundredths * @size) / 100.0
+// The width in hundredths of a pixel.
+fn Font.measure(self, text: Str) -> Int {
+  var total = 0
+  for grapheme in unicode.graphemes(text) { total += @grapheme_width(grapheme) }
+  total * @size
 }
+
+// The width in whole pixels, rounded up.
+pub fn Font.width(self, text: Str) -> Int { @measure(text).ceil_div(100) }
 
 pub fn Font.line_height(self) -> Int { @size * 4 / 3 }
 
 // Breaks at spaces, and inside a word only if it's too wide for a line of its own.
 pub fn Font.wrap(self, text: Str, width: Int) -> List<Text> {
   var lines = List<Text>()
-  for row in wrapping.at_spaces(text, F64(width), word => @measure(word)) {
+  for row in wrapping.at_spaces(text, F64(width * 100), word => F64(@measure(word))) {
     var line = "", hundredths = 0
     for grapheme in unicode.graphemes(row) {
       more = @grapheme_width(grapheme)
@@ -69,7 +72,7 @@ pub fn Font.wrap(self, text: Str, width: Int) -> List<Text> {
 
 const ten = Font { size: 10 }
 
-expect ten.measure("Wil") == 14.1
+expect ten.measure("Wil") == 1410 and ten.width("Wil") == 15
 expect ten.measure("é") == ten.measure("e")
 expect ten.wrap("one two three", 40) == ["one two", "three"]
 expect ten.wrap("a mmmmmm", 40) == ["a", "mmmm", "mm"]
@@ -78,6 +81,6 @@ expect ten.wrap("家賃が安い", 40) == ["家賃が", "安い"]
 test "wrapping loses nothing, and every line fits" (text: Text, is_bold: Bool) {
   font = Font { size: 13, is_bold }
   lines = font.wrap(unicode.words(text).join(" "), 60)
-  expect lines.all(line => font.measure(line) <= 60.0)
+  expect lines.all(line => font.width(line) <= 60)
   expect lines.join("").replace(" ", "") == unicode.words(text).join("")
 }

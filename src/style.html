@@ -32,6 +32,7 @@ text { font-family: Helvetica, Arial, "Liberation Sans", sans-serif; fill: #1f29
 .line, .bracket, .casing, .plus { fill: none; stroke: currentColor; stroke-width: 2 }
 .bracket { stroke-width: 4 }
 .casing { stroke: #f1efe9; stroke-width: 7 }
+.legend .casing { display: none }
 .unresolved .line { stroke-dasharray: 8 4 }
 .answered .line { stroke-dasharray: 0.1 5; stroke-linecap: round; stroke-width: 2.6 }
 .tip, .joint { fill: currentColor }

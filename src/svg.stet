@@ -3,6 +3,7 @@ import markup
 import ./card { Card, Paragraph }
 import ./debate { Debate }
 import ./layout { Lane, Layout }
+import ./legend { Legend }
 import ./lettering { Font }
 import ./outcome { Outcome }
 import ./standing { Status }
@@ -10,7 +11,6 @@ import ./wire { Look }
 
 const style: Html = embed "style.html"
 const margin = 24
-const least_width = 760
 
 // How far a lane reaches above its first row.
 const lane_top = 14
@@ -66,14 +66,16 @@ pub fn draw(debate: Debate, outcome: Outcome) -> Text {
   parts.push(draw_wires(debate, outcome, layout))
   for id, frame in layout.cards { parts.push(cards[id].draw(frame)) }
 
-  width = max(layout.width + 2 * margin, least_width)
+  key = Legend()
   left = margin + 14
+  width = max(layout.width + 2 * margin, key.width + 2 * left)
   title = debate.title else "Argument map"
   heading = Paragraph("heading", Font { size: 26, is_bold: true }, title, width - 2 * left)
   summary_top = margin + heading.height() + 2
   subheading = Paragraph("muted", Font { size: 14 }, summary(outcome), width - 2 * left)
   map_top = summary_top + subheading.height() + 18 + lane_top
-  height = map_top + layout.height + margin
+  legend_top = map_top + layout.height + 16
+  height = legend_top + legend.height + margin
   page: Html = """
     <svg xmlns='http://www.w3.org/2000/svg' width='{width}' height='{height}' viewBox='0 0 {width} {height}'>
     <title>{title}</title>
@@ -82,6 +84,8 @@ pub fn draw(debate: Debate, outcome: Outcome) -> Text {
     {subheading.draw(left, summary_top)}
     <g transform='translate({(width - layout.width) / 2} {map_top})'>
     {parts}</g>
+    <g class='legend' transform='translate({left} {legend_top})'>
+    {key.picture}</g>
     </svg>
 
     """

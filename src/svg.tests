@@ -42,7 +42,9 @@ test "every connection is drawn once, with the model's status" (
 ) {
   sample = Sample.of(proposals, moves)
   statuses = sample.expected_statuses()
-  map = map_of(sample.text())
+  page = map_of(sample.text())
+  (map, key) = page.cut_text("<g class='legend'")
+  expect key is some(rest) and rest.contains(">only work together<")
   expect map.count("class='wire ") == sample.links.size
   expect map.count("class='bracket'") == sample.links.count(link => link.sources.size > 1)
   expect map.count("class='ring'") == sample.links.count(link => link.target.contains("->"))
