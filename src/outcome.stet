@@ -1,6 +1,6 @@
 // Gives each point and connection of a debate its status, and says why in a few words.
-import ./debate { Debate }
-import ./standing { Part, Status }
+import ./debate { Connection, Debate, Point }
+import ./standing { Part, Status, has_status }
 
 pub data Outcome { points: List<Status>, connections: List<Status> }
 
@@ -20,7 +20,42 @@ fn to_parts(debate: Debate) -> List<Part> {
   points + connections
 }
 
+spec fn Outcome.any_connection_is(self, ids: [Size], status: Status) -> Bool {
+  any id in ids { has_status(@connections, id, status) }
+}
+
+spec fn Outcome.every_connection_is(self, ids: [Size], status: Status) -> Bool {
+  every id in ids { has_status(@connections, id, status) }
+}
+
+// A point falls to an objection that stands, or when all of its reasons have failed.
+spec fn Outcome.is_right_for_point(self, point: Point, status: Status) -> Bool {
+  is_unfounded = point.reasons.size > 0 and @every_connection_is(point.reasons, :answered)
+  is_founded = point.reasons.size == 0 or @any_connection_is(point.reasons, :standing)
+  (status == :answered) == (@any_connection_is(point.objections, :standing) or is_unfounded)
+    and (status == :standing) == (@every_connection_is(point.objections, :answered) and is_founded)
+}
+
+// A connection falls with any one of its sources, or to an objection that stands.
+spec fn Outcome.is_right_for_connection(self, connection: Connection, status: Status) -> Bool {
+  one_fell = any id in connection.sources { has_status(@points, id, :answered) }
+  all_stand = every id in connection.sources { has_status(@points, id, :standing) }
+  (status == :answered) == (one_fell or @any_connection_is(connection.objections, :standing))
+    and (status == :standing)
+      == (all_stand and @every_connection_is(connection.objections, :answered))
+}
+
 pub fn Outcome.of(debate: Debate) -> Outcome {
+  require debate.connections.all(
+    connection => connection.sources.all(id => id < debate.points.size)
+  )
+  claim result.points.size == debate.points.size
+    and result.connections.size == debate.connections.size
+  claim every id, point in debate.points { result.is_right_for_point(point, result.points[id]) }
+  claim every id, connection in debate.connections {
+    result.is_right_for_connection(connection, result.connections[id])
+  }
+
   var points = standing.settle(to_parts(debate))
   connections = points.split_off(debate.points.size)
   Outcome { points, connections }
