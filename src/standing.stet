@@ -84,7 +84,6 @@ fn find_dependents(parts: [Part]) -> List<List<Size>> {
 
   var dependents = List.filled(parts.size, List<Size>())
   for at, part in parts {
-    invariant dependents.size == parts.size
     invariant every id in 0..parts.size {
       every done in 0..at {
         if depends_on(parts[done], id) { dependents[id].has(done) }
@@ -93,13 +92,6 @@ fn find_dependents(parts: [Part]) -> List<List<Size>> {
 
     inputs = part.needs + part.reasons + part.objections
     for index, input in inputs {
-      invariant dependents.size == parts.size
-      invariant every id in 0..parts.size {
-        every done in 0..at {
-          if depends_on(parts[done], id) { dependents[id].has(done) }
-        }
-      }
-
       invariant every i in 0..index { inputs[i] < parts.size and dependents[inputs[i]].has(at) }
 
       dependents[input].push(at)
@@ -117,7 +109,6 @@ pub fn settle(parts: [Part]) -> List<Status> {
   var statuses = List.filled(parts.size, Status.unresolved)
   var pending = List<Size>.filled_by(parts.size, id => id)
   while not pending.is_empty() {
-    invariant statuses.size == parts.size
     invariant every other: List<Status> {
       if is_reading(parts, other) { is_confirmed_by(statuses, other) }
     }
@@ -128,7 +119,6 @@ pub fn settle(parts: [Part]) -> List<Status> {
 
     var affected = Set<Size>()
     for at, id in pending {
-      invariant statuses.size == parts.size
       invariant every other: List<Status> {
         if is_reading(parts, other) { is_confirmed_by(statuses, other) }
       }
@@ -200,8 +190,6 @@ pub proof fn order_never_changes_a_status(
 
   reading_survives_reordering(first, second, there, theirs)
   reading_survives_reordering(second, first, back, ours)
-  prove is_confirmed_by(ours, at_places(theirs, there))
-  prove is_confirmed_by(theirs, at_places(ours, back))
 }
 
 // Nobody's point is marked as answered unless someone has objected to something.
