@@ -20,13 +20,24 @@ Options is cli.Cli { file as "FILE", out as "-o --out" }
 
 data Failure { exit_code: u8, message: Text }
 
-fn read_input(options: Options) -> List<u8> {
-  source = options.file?.path()
-  if source is some(from) and options.out is some(to) and io.is_same_file(from, to.path()) {
+fn refuse_to_overwrite(input: io.Stat?, out: cli.File?) {
+  if input is some(from)
+      and out is some(file)
+      and io.stat(file.path()) is some(to)
+      and from.is_same_file(to) {
     fail Failure { exit_code: 2, message: "the output would overwrite the debate" }
   }
+}
 
-  io.reader_or_stdin(source).read_all()
+fn read_input(options: Options) -> List<u8> {
+  if options.file?.path() is some(path) {
+    refuse_to_overwrite(io.stat(path), options.out)
+    return io.reader(path).read_all()
+  }
+
+  redirected = io.open_stdin() else return io.read_stdin()
+  refuse_to_overwrite(redirected.stat(), options.out)
+  redirected.read_all()
 }
 
 fn run(options: Options) {

@@ -22,6 +22,13 @@ printf 'proposal a: Yes\npoint b: No\n  challenges a\n' > in
 expect_exit 0 "$PROGRAM" in --text
 expect_text out 'answered    a: answered by b'
 
+expect_exit 0 "$PROGRAM" -o map.svg < in
+expect_text map.svg "id='point-a' class='card answered'"
+
+expect_exit 2 "$PROGRAM" -o in < in
+expect_text err 'would overwrite the debate'
+expect_text in 'proposal a: Yes'
+
 echo 'supports a' > wrong
 expect_exit 1 "$PROGRAM" wrong
 expect_text err 'line 1'
