@@ -33,12 +33,66 @@ const lease_report = """
 
   """
 
+const typefaces = """
+  proposal custom: Commission a typeface
+  proposal licence: License a family
+  proposal open: Modify an open family
+
+  """
+
+const editable = """
+  point editable: We must be able to redraw glyphs.
+    supports custom
+    supports open
+
+  """
+
+const editable_report = """
+  Proposals
+  standing    custom
+  answered    licence: answered by editable
+  standing    open
+
+  Points
+  standing    editable
+
+  Connections
+  standing    editable -> custom
+  standing    editable -> licence
+  standing    editable -> open
+
+  """
+
 fn with_tool(scene: fn()) {
   scenarios.run(main, autostart: false, files: [("in", lease), ("old", "An earlier map")], scene)
 }
 
 fn refusal(exit_code: u8, message: Str) -> CommandResult {
   CommandResult { exit_code, stderr: "argmap: {message}\n" }
+}
+
+fn saved_map(input: Str) -> Text {
+  expect run_command("-o map.svg", input: input) == CommandResult {}
+  read_file("map.svg") else panic("the map wasn't saved")
+}
+
+fn text_after(text: Str, marker: Str) -> Str {
+  text.cut_text(marker).1 else panic("the map lacks {marker}")
+}
+
+fn first_number(text: Str) -> Int {
+  text[..text.skip(0, ascii_set("0123456789"))].to_int() else panic("expected a number")
+}
+
+// Whether each of the cards is wholly to the left of the next.
+fn are_left_to_right(map: Str, names: [Str]) -> Bool {
+  sides = names.flat_map(name => {
+    card = text_after(map, "<g id='point-{name}'")
+    left = first_number(text_after(card, "translate("))
+    [left, left + first_number(text_after(card, "width='"))]
+  })
+
+  sides.is_sorted()
 }
 
 test "lists the statuses of a file or of standard input" with scenarios {
@@ -54,6 +108,61 @@ test "saves what it would have printed" with scenarios {
     expect run_command("in -o old") == CommandResult {}
     map = run_command("in").stdout
     expect map.starts_with("<svg") and read_file("old") == map
+  })
+}
+
+test "a shared reason is between its proposals when it challenges another" with scenarios {
+  with_tool(() => {
+    input = typefaces + editable + "challenges licence"
+    expect are_left_to_right(saved_map(input), ["custom", "editable", "open"])
+    expect run_command("--text", input: input) == CommandResult { stdout: editable_report }
+  })
+}
+
+test "joint reasons are between their proposals when one challenges another" with scenarios {
+  joint = """
+    point editable: We must be able to redraw glyphs.
+      supports custom with skill
+      supports open with skill
+      challenges licence
+    point skill: Noor can draw type.
+    """
+  with_tool(() => {
+    map = saved_map(typefaces + joint)
+    expect are_left_to_right(map, ["custom", "editable", "open"])
+    expect are_left_to_right(map, ["custom", "skill", "open"])
+  })
+}
+
+test "a shared reason is between its proposals when it challenges a connection" with scenarios {
+  complete = "point complete: The family has every glyph.\nsupports licence\n"
+  with_tool(() => {
+    map = saved_map(typefaces + complete + editable + "challenges complete -> licence")
+    expect are_left_to_right(map, ["custom", "editable", "open"])
+
+    // The objection's ring is on the first stretch of the line, which runs up from `complete`.
+    start = text_after(text_after(map, "<title>complete -&gt; licence: "), " d='M")
+    end = text_after(start, "L")
+    ring = text_after(map, "class='ring' cx='")
+    expect first_number(ring) == first_number(start) and first_number(ring) == first_number(end)
+    expect first_number(text_after(end, " "))
+      < first_number(text_after(ring, "cy='"))
+      < first_number(text_after(start, " "))
+  })
+}
+
+test "a shared reason is between its proposals when it challenges two others" with scenarios {
+  proposals = "proposal a: A\nproposal b: B\nproposal c: C\nproposal d: D\n"
+  reason = "point x: X\nchallenges a\nsupports b\nsupports c\nchallenges d"
+  with_tool(() => {
+    expect are_left_to_right(saved_map(proposals + reason), ["b", "x", "c"])
+  })
+}
+
+test "an objection to two proposals is between them" with scenarios {
+  deadline = "point deadline: Signs are due in May.\nchallenges custom\nchallenges open"
+  with_tool(() => {
+    expect are_left_to_right(saved_map(typefaces + deadline), ["custom", "deadline", "open"])
   })
 }
 
