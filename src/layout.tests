@@ -51,19 +51,29 @@ fn check_cards(debate: Debate, layout: Layout) {
     expect not layout.cards[..id].any(other => other.is_entered_by(box))
     if debate.points[id].is_proposal { expect card.y == space_above_row }
   }
+}
 
+// If there are several of these proposals, one is wholly on each side of the point.
+fn check_between(layout: Layout, id: Size, proposals: Set<Size>) {
+  if proposals.size < 2 { return }
+  card = layout.cards[id]
+  expect proposals.any(other => layout.cards[other].x + layout.cards[other].width < card.x)
+  expect proposals.any(other => card.x + card.width < layout.cards[other].x)
+}
+
+fn check_shared_points(debate: Debate, layout: Layout) {
   for id, point in debate.points {
-    var served = Set<Size>()
+    if point.is_proposal { continue }
+    var borne_on = Set<Size>(), supported = Set<Size>()
     for connection in debate.connections {
       if connection.sources.has(id) and debate.points[connection.subject].is_proposal {
-        served.add(connection.subject)
+        borne_on.add(connection.subject)
+        if connection.stance == :supports { supported.add(connection.subject) }
       }
     }
 
-    if point.is_proposal or served.size < 2 { continue }
-    card = layout.cards[id]
-    expect served.any(other => layout.cards[other].x + layout.cards[other].width < card.x)
-    expect served.any(other => card.x + card.width < layout.cards[other].x)
+    check_between(layout, id, supported)
+    check_between(layout, id, borne_on)
   }
 }
 
@@ -102,6 +112,7 @@ fn check_layout(text: Str) {
   read = debate.read(text)
   layout = Layout.of(read, (id, _) => 60 + id % 3 * 20)
   check_cards(read, layout)
+  check_shared_points(read, layout)
   check_wires(read, layout)
 }
 
@@ -111,6 +122,44 @@ test "the showcase keeps the rules" { check_layout(showcase.utf8_lossy()) }
 
 test "any small debate keeps the rules" (proposals: List<Name>, moves: List<Move>) {
   check_layout(Sample.of(proposals, moves).text())
+}
+
+// What a point says about one proposal.
+type View = silent | supports | supports_jointly | challenges | challenges_reason | supports_reason
+
+// Writes a point that has a view of each proposal, with a post of its own for its joint partner.
+fn weigh(name: Str, views: [View]) -> Text {
+  var text = "point {name}-partner: T\npoint {name}: T\n"
+  for at, view in views {
+    text.add(match view {
+      :silent => ""
+      :supports => "supports p{at}\n"
+      :supports_jointly => "supports p{at} with {name}-partner\n"
+      :challenges => "challenges p{at}\n"
+      :challenges_reason => "challenges r{at} -> p{at}\n"
+      :supports_reason => "supports r{at}\n"
+    })
+  }
+
+  text
+}
+
+// Writes the proposals p0, p1 and so on, with the reasons r0, r1 and so on for them.
+fn proposals_with_reasons(count: Size) -> Text {
+  List.filled_by(count, at => "proposal p{at}: T\npoint r{at}: T\nsupports p{at}\n").join("")
+}
+
+// Every view is tried at every place in the order of names, so this tries every naming too.
+test "any point that weighs four proposals keeps the rules" {
+  views = [each(View.all), each(View.all), each(View.all), each(View.all)]
+  check_layout(proposals_with_reasons(4) + weigh("x", views))
+}
+
+// These compete for which proposals are neighbors, so some have to reach past others.
+test "several points that weigh six proposals keep the rules" (points: [[View; 6]; 4]) {
+  var text = proposals_with_reasons(6)
+  for at, views in points { text.add(weigh("x{at}", views)) }
+  check_layout(text)
 }
 
 // Generated debates are mostly one big circle. These are larger, with replies several rows deep.
