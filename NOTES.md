@@ -18,19 +18,23 @@
 4. The order of posting never changes a point's status.
 5. Every point appears once, and no card or line hides it.
 6. An objection to a connection ends on that connection's line, and joint reasons share one bracket.
-7. Proposals are side by side, and a reason that they share is between them.
+7. Proposals are side by side in the top row, even one that supports others.
+8. Any other point that directly supports two or more proposals, alone or as a joint reason, has one
+   of those wholly to its left and another wholly to its right. That holds whatever they're named,
+   and whatever else it supports or challenges.
+9. The same posts in any order give the same map, byte for byte.
 
 ## Other rules that a user would notice
-- The same posts in any order give the same file, byte for byte. So ties in the layout go by name,
-  and proposals that share the most points become neighbors.
+- Proposals that share the most points become neighbors, and ties in the layout go by name. A point
+  that supports several proposals counts as shared by those alone.
 - Names match whatever their case. They hold letters, digits, `-` and `_`, and `with` isn't one.
 - A connection that's stated twice, as by both of two joint reasons, counts once.
 - A name that's unknown or used twice, a missing connection, a connection that both supports and
   challenges, and a debate with no points are all refused. Only one mistake is reported at a time.
 - Only a point can be supported. A connection can only be challenged.
 - Points that support only each other are unresolved, like any other circle.
-- Any point that bears on several proposals goes between them, even an objection. Points that lead
-  to no proposal go at the right.
+- A point that rule 8 doesn't place, and that bears on several proposals, goes between them, even an
+  objection. Points that lead to no proposal go at the right.
 - The points of a circle share a row, apart from proposals, and their lines loop below the cards.
 - A bracket's members are the cards that its legs touch. In a tangle, it may pass over others.
 - A saved map replaces the old file whole or not at all, and never replaces the debate itself.

@@ -65,7 +65,8 @@ Only tested:
 - Reading the text and joining its posts into connections. Generated debates are shuffled and
   compared with a separate model of the rules.
 - The picture: each point appears once with its status, no card or line covers a card, no two lines
-  merge, each line ends where it should, and shared reasons lie between their proposals.
+  merge, each line ends where it should, and a shared reason lies between the proposals that it
+  supports, whatever else it challenges.
 - The notes that say why.
 - That the program finishes. It's run on debates of 3,000 points in eight awkward shapes.
 

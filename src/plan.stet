@@ -16,7 +16,7 @@ pub data Spot {
 // `lanes` runs from left to right, and none is empty. `spots` has an entry for each point.
 pub data Plan { lanes: List<LaneKind>, spots: List<Spot> }
 
-// The leftmost and rightmost of the proposals that a point bears on, by their places in the top
+// The leftmost and rightmost of the proposals that a point belongs with, by their places in the top
 // row.
 data Reach { first: Size, last: Size }
 
@@ -26,12 +26,18 @@ fn widen(reach: Reach?, more: Reach?) -> Reach? {
   Reach { first: min(a.first, b.first), last: max(a.last, b.last) }
 }
 
-// For each point, the points that it should be below.
-fn find_subjects(debate: Debate) -> List<List<Size>> {
-  var subjects = List.filled(debate.points.size, List<Size>())
+fn spans_several(reach: Reach?) -> Bool { reach is some(span) and span.first < span.last }
+
+// The points that a point should be below, and those of them that it supports.
+data Subjects { all: List<Size> = [], supported: List<Size> = [] }
+
+fn find_subjects(debate: Debate) -> List<Subjects> {
+  var subjects = List.filled(debate.points.size, Subjects {})
   for connection in debate.connections {
     for source in connection.sources {
-      if not debate.points[source].is_proposal { subjects[source].push(connection.subject) }
+      if debate.points[source].is_proposal { continue }
+      subjects[source].all.push(connection.subject)
+      if connection.stance == :supports { subjects[source].supported.push(connection.subject) }
     }
   }
 
@@ -39,8 +45,8 @@ fn find_subjects(debate: Debate) -> List<List<Size>> {
 }
 
 // Each group comes after all the groups that it bears on.
-fn find_groups(debate: Debate, subjects: [List<Size>]) -> List<List<Int>> {
-  var edges = subjects.map(ids => ids.map(id => Int(id)))
+fn find_groups(debate: Debate, subjects: [Subjects]) -> List<List<Int>> {
+  var edges = subjects.map(each => each.all.map(id => Int(id)))
   for connection in debate.connections {
     members = connection.sources.filter(id => not debate.points[id].is_proposal)
     for at, member in members { edges[member].push(members[(at + 1) % members.size]) }
@@ -49,22 +55,27 @@ fn find_groups(debate: Debate, subjects: [List<Size>]) -> List<List<Int>> {
   graph.Graph.of_lists(edges).strongly_connected_components().to_lists()
 }
 
-// A point that bears directly on several proposals belongs between those, wherever else it leads.
+// A point that directly supports several proposals belongs between those, whatever else it does.
+// Failing that, one that bears directly on several belongs between those, wherever else it leads.
 // One that only bears on its own group takes the reach of the whole group.
-fn find_reaches(proposals: [Size], subjects: [List<Size>], groups: [List<Int>]) -> List<Reach?> {
+fn find_reaches(proposals: [Size], subjects: [Subjects], groups: [List<Int>]) -> List<Reach?> {
   var places = List<Reach?>.filled(subjects.size, none)
   for place, id in proposals { places[id] = Reach { first: place, last: place } }
 
   var reaches = copy places
   for members in groups {
     own = members.map(id => {
+      var supported: Reach? = none
+      for subject in subjects[id].supported { supported = widen(supported, places[subject]) }
+      if spans_several(supported) { return supported }
+
       var direct = places[id], indirect = places[id]
-      for subject in subjects[id] {
+      for subject in subjects[id].all {
         direct = widen(direct, places[subject])
         indirect = widen(indirect, reaches[subject])
       }
 
-      if direct is some(reach) and reach.first < reach.last { direct } else { indirect }
+      if spans_several(direct) { direct } else { indirect }
     })
 
     var whole: Reach? = none
@@ -76,7 +87,7 @@ fn find_reaches(proposals: [Size], subjects: [List<Size>], groups: [List<Int>]) 
 }
 
 // Puts the proposals that share the most points next to each other.
-fn order_proposals(debate: Debate, subjects: [List<Size>], groups: [List<Int>]) -> List<Size> {
+fn order_proposals(debate: Debate, subjects: [Subjects], groups: [List<Int>]) -> List<Size> {
   var by_name = List<Size>()
   for id, point in debate.points {
     if point.is_proposal { by_name.push(id) }
@@ -103,7 +114,7 @@ pub fn Plan.of(debate: Debate) -> Plan {
   var spots = List<Spot?>.filled(debate.points.size, none)
   for group, members in groups {
     var row = if proposals.is_empty() or debate.points[members[0]].is_proposal { 0 } else { 1 }
-    for subject in members.flat_map(id => subjects[id]) {
+    for subject in members.flat_map(id => subjects[id].all) {
       // The members of this group have no spots yet, so they don't push each other down.
       if spots[subject] is some(above) { row = max(row, above.row + 1) }
     }

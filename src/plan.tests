@@ -37,6 +37,12 @@ test "a reason stays between its own proposals when it also leads to others" {
   expect places(proposals + shared) == "a:1,1 b:2,4 p:0,0 q:0,2 r:0,3 s:0,5"
 }
 
+test "a shared reason that challenges a third proposal keeps its replies below it" {
+  proposals = "proposal p: P\nproposal q: Q\nproposal r: R\n"
+  shared = "point a: A\nsupports p\nsupports q\nchallenges r\npoint b: B\nchallenges a"
+  expect places(proposals + shared) == "a:1,1 b:2,1 p:0,0 q:0,2 r:0,3"
+}
+
 test "a circle keeps to one row, and each side keeps its own lane" {
   expect places(
     "proposal p: P\nproposal q: Q\npoint a: A\nsupports p\nchallenges b\npoint b: B\nsupports q\nchallenges a"
