@@ -1,15 +1,7 @@
 # Notes
 
 ## Open questions about the spec
-- **Does a point fall with its reasons?** The spec doesn't say. Here a point that was given no
-  reasons stands by itself, and one that was given some needs at least one of them to hold.
-  Otherwise an objection to a reason, or to its connection, could never change a proposal. The cost
-  is that giving a bare point one bad reason can sink it.
-- **What falls when "joint reasons fail together"?** Here it's their bracket: none of them counts
-  for its target any more. The other members keep their own status, since they may still be true,
-  and may support something else.
-- **Do competing proposals rule each other out?** Here they don't, unless one is written as a
-  challenge to another. So several can stand at once.
+None.
 
 ## Rules that must always hold
 1. An objection counts against a point only while the objection itself stands.
@@ -25,6 +17,9 @@
 9. The same posts in any order give the same map, byte for byte.
 
 ## Other rules that a user would notice
+- A point that was given reasons is answered once all of them fail.
+- When a joint reason falls, the bracket fails, and its partners keep their own status.
+- Proposals don't rule each other out unless one challenges another, so several can stand at once.
 - Proposals that share the most points become neighbors, and ties in the layout go by name. A point
   that supports several proposals counts as shared by those alone.
 - Names match whatever their case. They hold letters, digits, `-` and `_`, and `with` isn't one.
