@@ -56,6 +56,8 @@ pub fn Outcome.of(debate: Debate) -> Outcome {
     result.is_right_for_connection(connection, result.connections[id])
   }
 
+  claim terminates
+
   var points = standing.settle(to_parts(debate))
   connections = points.split_off(debate.points.size)
   Outcome { points, connections }

@@ -104,11 +104,14 @@ fn find_dependents(parts: [Part]) -> List<List<Size>> {
 // Everything starts unresolved, and a part is decided only once the rule forces it.
 pub fn settle(parts: [Part]) -> List<Status> {
   claim is_outcome(parts, result)
+  claim terminates
 
   dependents = find_dependents(parts)
   var statuses = List.filled(parts.size, Status.unresolved)
   var pending = List<Size>.filled_by(parts.size, id => id)
   while not pending.is_empty() {
+    // A round either decides a part for good, or leaves nothing pending.
+    decreases (statuses.count_of(:unresolved), pending.size)
     invariant every other: List<Status> {
       if is_reading(parts, other) { is_confirmed_by(statuses, other) }
     }
@@ -117,8 +120,11 @@ pub fn settle(parts: [Part]) -> List<Status> {
       follows_rule(part, statuses[i], statuses) or (statuses[i] == :unresolved and pending.has(i))
     }
 
+    spec undecided = statuses.count_of(:unresolved)
     var affected = Set<Size>()
     for at, id in pending {
+      invariant statuses.count_of(:unresolved) <= undecided
+      invariant affected.is_empty() or statuses.count_of(:unresolved) < undecided
       invariant every other: List<Status> {
         if is_reading(parts, other) { is_confirmed_by(statuses, other) }
       }
