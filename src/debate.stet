@@ -26,19 +26,74 @@ pub data Connection {
   objections: List<Size> = [],
 }
 
-// A connection always comes after the one that it challenges.
+pub spec fn Connection.bears_on(self, target: Target, stance: Stance) -> Bool {
+  @target == target and @stance == stance
+}
+
+// Whether `ids` has each connection that takes this stance on the target once, and nothing else.
+pub spec fn lists(ids: [Size], connections: [Connection], target: Target, stance: Stance) -> Bool {
+  (every id in ids {
+    id < connections.size and connections[id].bears_on(target, stance)
+  })
+    and (every id, connection in connections {
+      if connection.bears_on(target, stance) { ids.has(id) }
+    })
+    and (every at in 1..ids.size { ids[at - 1] < ids[at] })
+}
+
+// Whether these are the numbers of one or more points.
+pub spec fn are_points(ids: [Size], point_count: Int) -> Bool {
+  ids.size > 0 and every id in ids { id < point_count }
+}
+
 pub type Debate {
   pub readonly title: Text?,
   pub readonly points: List<Point>,
   pub readonly connections: List<Connection> = [],
 }
+  claim every id, point in @points { lists(point.reasons, @connections, :point(id), :supports) }
+  claim every id, point in @points {
+    lists(point.objections, @connections, :point(id), :challenges)
+  }
+  claim every id, connection in @connections {
+    lists(connection.objections, @connections, :connection(id), :challenges)
+  }
+
+  claim every connection in @connections { are_points(connection.sources, @points.size) }
+
+  // Every target exists and has a list for the stance, so no connection goes unlisted. A connection
+  // comes after the one that it challenges.
+  claim every id, connection in @connections {
+    match connection.target {
+      :point(point) =>
+        point < @points.size and connection.subject == point and connection.depth == 0
+      :connection(other) => other < id
+        and connection.stance == :challenges
+        and connection.subject == @connections[other].subject
+        and connection.depth == @connections[other].depth + 1
+    }
+  }
 
 // The groups of points in `a + b -> c -> d`, which identify a connection however it was written.
 type Chain = List<List<Size>>
 
 data Stated { chain: Chain, stance: Stance, line: Int }
 
+spec fn Stated.is_well_formed(self, point_count: Int) -> Bool {
+  @chain.size > 0
+    and are_points(@chain[0], point_count)
+    and (every group in @chain {
+      every id in group { id < point_count }
+    })
+    and (@stance == :challenges or @chain.size == 2)
+}
+
 fn find_points(ids: Map<Text, Size>, names: [Text], line: Int) -> List<Size> {
+  proved require every _, id in ids { id < ids.size }
+  claim if succeeds {
+    result.is_empty() == names.is_empty() and every id in result { id < ids.size }
+  }
+
   var found = names.map(name => {
     ids.get(unicode.name_key(name))
       else fail Mistake { line, message: "no point is named '{name}'" }
@@ -50,6 +105,9 @@ fn find_points(ids: Map<Text, Size>, names: [Text], line: Int) -> List<Size> {
 }
 
 fn resolve(ids: Map<Text, Size>, post: Post, relation: Relation) -> Stated {
+  proved require every _, id in ids { id < ids.size }
+  claim if succeeds { result.is_well_formed(ids.size) }
+
   var chain: Chain = [find_points(ids, relation.partners + [post.name], relation.line)]
   for names in relation.target { chain.push(find_points(ids, names, relation.line)) }
   Stated { chain, stance: relation.stance, line: relation.line }
@@ -67,7 +125,18 @@ fn Debate.describe_missing(self, chain: [List<Size>], known: [Chain]) -> Text {
   if similar is some(other) { "{message}, but there is '{@spell(other)}'" } else { message }
 }
 
+spec fn Connection.ends_as(self, chain: [List<Size>]) -> Bool {
+  chain.size == @depth + 2 and chain[@depth + 1].first() == @subject
+}
+
 fn Debate.connect(edit self, stated: Stated, target: Target) {
+  proved require stated.is_well_formed(@points.size)
+  proved require match target {
+    :point(point) => stated.chain.size == 2 and stated.chain[1].first() == point
+    :connection(other) =>
+      other < @connections.size and @connections[other].ends_as(stated.chain[1..])
+  }
+
   id = @connections.size
   match target {
     :point(point) if stated.stance == :supports => @points[point].reasons.push(id)
@@ -85,8 +154,13 @@ fn Debate.connect(edit self, stated: Stated, target: Target) {
 }
 
 fn Debate.connect_all(edit self, statements: [Stated]) {
+  proved require every stated in statements { stated.is_well_formed(@points.size) }
+
   var ids = Map<Chain, Size>()
   for stated in statements.sorted_by(each => (each.chain.size, each.chain[..])) {
+    invariant @points.size == old @points.size
+    invariant every chain, id in ids { id < @connections.size and @connections[id].ends_as(chain) }
+
     line = stated.line
     if ids.get(stated.chain) is some(id) {
       if @connections[id].stance == stated.stance { continue }
@@ -109,6 +183,9 @@ fn Debate.connect_all(edit self, statements: [Stated]) {
 pub fn Debate.new(thread: Thread) -> Debate {
   var debate = Debate { title: thread.title, points: [] }, ids = Map<Text, Size>()
   for post in thread.posts.sorted_by(each => unicode.name_key(each.name)) {
+    invariant ids.size == debate.points.size and debate.connections.is_empty()
+    invariant every _, id in ids { id < ids.size }
+
     key = unicode.name_key(post.name)
     if ids.has(key) {
       fail Mistake { line: post.line, message: "there's already a point named '{post.name}'" }

@@ -11,7 +11,7 @@ pub data Relation {
   // The groups of names between the arrows. The last holds one name.
   target: List<List<Text>>,
   partners: List<Text>,
-}
+} where stance == :challenges or target.size == 1
 
 pub data Post {
   line: Int,
