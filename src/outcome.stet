@@ -1,11 +1,16 @@
 // Gives each point and connection of a debate its status, and says why in a few words.
-import ./debate { Connection, Debate, Point }
+part proofs/outcome
+
+import ./debate { Debate, Target, lists }
+import ./posts { Stance }
 import ./standing { Part, Status, has_status }
 
 pub data Outcome { points: List<Status>, connections: List<Status> }
 
 // The points keep their numbers, and the connections follow them.
 fn to_parts(debate: Debate) -> List<Part> {
+  claim are_parts_of(result, debate)
+
   first = debate.points.size
   points = debate.points.map(point => Part {
     reasons: point.reasons.map(id => first + id),
@@ -20,46 +25,93 @@ fn to_parts(debate: Debate) -> List<Part> {
   points + connections
 }
 
-spec fn Outcome.any_connection_is(self, ids: [Size], status: Status) -> Bool {
-  any id in ids { has_status(@connections, id, status) }
+// The rules below read each connection's own target and stance, and not the lists that the code
+// uses.
+spec fn Outcome.any_is(
+  self,
+  debate: Debate,
+  target: Target,
+  stance: Stance,
+  status: Status,
+) -> Bool {
+  any id, connection in debate.connections {
+    connection.bears_on(target, stance) and has_status(@connections, id, status)
+  }
 }
 
-spec fn Outcome.every_connection_is(self, ids: [Size], status: Status) -> Bool {
-  every id in ids { has_status(@connections, id, status) }
+spec fn Outcome.all_are(
+  self,
+  debate: Debate,
+  target: Target,
+  stance: Stance,
+  status: Status,
+) -> Bool {
+  every id, connection in debate.connections {
+    if connection.bears_on(target, stance) { has_status(@connections, id, status) }
+  }
 }
 
 // A point falls to an objection that stands, or when all of its reasons have failed.
-spec fn Outcome.is_right_for_point(self, point: Point, status: Status) -> Bool {
-  is_unfounded = point.reasons.size > 0 and @every_connection_is(point.reasons, :answered)
-  is_founded = point.reasons.size == 0 or @any_connection_is(point.reasons, :standing)
-  (status == :answered) == (@any_connection_is(point.objections, :standing) or is_unfounded)
-    and (status == :standing) == (@every_connection_is(point.objections, :answered) and is_founded)
+spec fn Outcome.is_right_for_point(self, debate: Debate, id: Size) -> Bool {
+  point = Target.point(id)
+  has_reasons = any connection in debate.connections { connection.bears_on(point, :supports) }
+  is_unfounded = has_reasons and @all_are(debate, point, :supports, :answered)
+  is_founded = not has_reasons or @any_is(debate, point, :supports, :standing)
+  falls = @any_is(debate, point, :challenges, :standing) or is_unfounded
+  stands = @all_are(debate, point, :challenges, :answered) and is_founded
+  has_status(@points, id, :answered) == falls and has_status(@points, id, :standing) == stands
 }
 
 // A connection falls with any one of its sources, or to an objection that stands.
-spec fn Outcome.is_right_for_connection(self, connection: Connection, status: Status) -> Bool {
-  one_fell = any id in connection.sources { has_status(@points, id, :answered) }
-  all_stand = every id in connection.sources { has_status(@points, id, :standing) }
-  (status == :answered) == (one_fell or @any_connection_is(connection.objections, :standing))
-    and (status == :standing)
-      == (all_stand and @every_connection_is(connection.objections, :answered))
+spec fn Outcome.is_right_for_connection(self, debate: Debate, id: Size) -> Bool {
+  require id < debate.connections.size
+
+  sources = debate.connections[id].sources
+  one_fell = any source in sources { has_status(@points, source, :answered) }
+  all_stand = every source in sources { has_status(@points, source, :standing) }
+  falls = one_fell or @any_is(debate, :connection(id), :challenges, :standing)
+  stands = all_stand and @all_are(debate, :connection(id), :challenges, :answered)
+  has_status(@connections, id, :answered) == falls
+    and has_status(@connections, id, :standing) == stands
+}
+
+// A circle has several readings: one that leaves it open, and one for each side that could win.
+pub spec fn Outcome.is_reading_of(self, debate: Debate) -> Bool {
+  @points.size == debate.points.size
+    and @connections.size == debate.connections.size
+    and (every id in 0..debate.points.size { @is_right_for_point(debate, id) })
+    and (every id in 0..debate.connections.size { @is_right_for_connection(debate, id) })
+}
+
+pub spec fn Outcome.is_confirmed_by(self, other: Outcome) -> Bool {
+  standing.is_confirmed_by(@points, other.points)
+    and standing.is_confirmed_by(@connections, other.connections)
 }
 
 pub fn Outcome.of(debate: Debate) -> Outcome {
-  require debate.connections.all(
-    connection => connection.sources.all(id => id < debate.points.size)
-  )
-  claim result.points.size == debate.points.size
-    and result.connections.size == debate.connections.size
-  claim every id, point in debate.points { result.is_right_for_point(point, result.points[id]) }
-  claim every id, connection in debate.connections {
-    result.is_right_for_connection(connection, result.connections[id])
+  claim result.is_reading_of(debate)
+
+  // It never takes a side: what it decides is so in every reading.
+  claim every other: Outcome {
+    if other.is_reading_of(debate) { result.is_confirmed_by(other) }
   }
 
   claim terminates
 
-  var points = standing.settle(to_parts(debate))
+  parts = to_parts(debate)
+  var points = standing.settle(parts)
+  spec statuses = points
   connections = points.split_off(debate.points.size)
+  prove points + connections == statuses
+  proof rules_agree(debate, parts, Outcome { points, connections })
+  prove every other: Outcome {
+    if other.is_reading_of(debate) {
+      standing.is_confirmed_by(statuses, other.points + other.connections)
+    }
+  } by {
+    rules_agree(debate, parts, other)
+  }
+
   Outcome { points, connections }
 }
 
