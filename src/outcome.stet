@@ -88,6 +88,16 @@ pub spec fn Outcome.is_confirmed_by(self, other: Outcome) -> Bool {
     and standing.is_confirmed_by(@connections, other.connections)
 }
 
+// Whether the rules decide nothing that this leaves unresolved.
+pub spec fn Outcome.is_stuck(self, debate: Debate) -> Bool {
+  (every id in 0..debate.points.size {
+    if has_status(@points, id, :unresolved) { @is_right_for_point(debate, id) }
+  })
+    and every id in 0..debate.connections.size {
+      if has_status(@connections, id, :unresolved) { @is_right_for_connection(debate, id) }
+    }
+}
+
 pub fn Outcome.of(debate: Debate) -> Outcome {
   claim result.is_reading_of(debate)
 
@@ -96,7 +106,14 @@ pub fn Outcome.of(debate: Debate) -> Outcome {
     if other.is_reading_of(debate) { result.is_confirmed_by(other) }
   }
 
+  // A circle that nothing settles stays unresolved. Reopen any of the points and connections, and
+  // if the rest of the debate decides none of them, they were all unresolved already.
+  claim every reopened: Outcome {
+    if reopened.is_confirmed_by(result) and reopened.is_stuck(debate) { reopened == result }
+  }
+
   claim terminates
+  claim never panics
 
   parts = to_parts(debate)
   var points = standing.settle(parts)
@@ -112,7 +129,63 @@ pub fn Outcome.of(debate: Debate) -> Outcome {
     rules_agree(debate, parts, other)
   }
 
+  prove every reopened: Outcome {
+    if reopened.is_confirmed_by(Outcome { points, connections }) and reopened.is_stuck(debate) {
+      reopened.points + reopened.connections == statuses
+    }
+  } by {
+    rules_agree(debate, parts, reopened)
+    prove standing.is_confirmed_by(reopened.points + reopened.connections, statuses)
+  }
+
   Outcome { points, connections }
+}
+
+// Points that only reply to each other never make a winner or a loser, whatever their stances. This
+// is worded without the rules, so it would catch a slip in them too.
+pub proof fn nobody_wins_a_circle(debate: Debate, circle: [Size]) {
+  require every id in circle {
+    any connection in debate.connections { connection.target == :point(id) }
+  }
+
+  require every connection in debate.connections {
+    if circle.has(connection.subject) {
+      every source in connection.sources { circle.has(source) }
+    }
+  }
+
+  claim if Outcome.of(debate) returns outcome {
+    every id in circle { has_status(outcome.points, id, :unresolved) }
+  }
+
+  if Outcome.of(debate) returns outcome {
+    reopened = Outcome {
+      points: List.filled_by(debate.points.size, id => if circle.has(id) {
+        Status.unresolved
+      } else {
+        outcome.points[id]
+      }),
+      connections: List.filled_by(
+        debate.connections.size,
+        id => if circle.has(debate.connections[id].subject) {
+          Status.unresolved
+        } else {
+          outcome.connections[id]
+        },
+      ),
+    }
+
+    prove reopened.is_confirmed_by(outcome)
+    prove every id, connection in debate.connections {
+      if circle.has(connection.subject) { reopened.is_right_for_connection(debate, id) }
+    } by {
+      prove every source in connection.sources { has_status(reopened.points, source, :unresolved) }
+      prove has_status(reopened.points, connection.sources[0], :unresolved)
+      prove reopened.all_are(debate, :connection(id), :challenges, :unresolved)
+    }
+
+    prove reopened.is_stuck(debate)
+  }
 }
 
 // A note has to fit on a card, so it names only the first few.

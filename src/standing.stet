@@ -53,6 +53,28 @@ pub spec fn is_outcome(parts: [Part], statuses: [Status]) -> Bool {
   }
 }
 
+// Whether these statuses include all that the rule forces from them. They may decide more than
+// that.
+spec fn is_closed(parts: [Part], statuses: [Status]) -> Bool {
+  statuses.size == parts.size and every id, part in parts {
+    (statuses[id] == :answered or not should_fall(part, statuses))
+      and (statuses[id] == :standing or not should_stand(part, statuses))
+  }
+}
+
+// Whether the rule decides none of the parts that these statuses leave open.
+pub spec fn is_stuck(parts: [Part], statuses: [Status]) -> Bool {
+  every id, part in parts {
+    if has_status(statuses, id, :unresolved) { follows_rule(part, :unresolved, statuses) }
+  }
+}
+
+pub spec fn refers_below(part: Part, count: Int) -> Bool {
+  (every id in part.needs { id < count })
+    and (every id in part.reasons { id < count })
+    and (every id in part.objections { id < count })
+}
+
 spec fn depends_on(part: Part, id: Int) -> Bool {
   (any each in part.needs { each == id })
     or (any each in part.reasons { each == id })
@@ -60,7 +82,9 @@ spec fn depends_on(part: Part, id: Int) -> Bool {
 }
 
 fn judge(part: Part, statuses: [Status]) -> Status {
+  proved require refers_below(part, statuses.size)
   claim follows_rule(part, result, statuses)
+  claim never panics
 
   is_defeated = part.objections.any(id => statuses[id] == :standing)
     or part.needs.any(id => statuses[id] == :answered)
@@ -75,7 +99,13 @@ fn judge(part: Part, statuses: [Status]) -> Status {
 
 // For each part, the parts whose status depends on it.
 fn find_dependents(parts: [Part]) -> List<List<Size>> {
+  proved require every part in parts { refers_below(part, parts.size) }
+  claim never panics
   claim result.size == parts.size
+  claim every ids in result {
+    every id in ids { id < parts.size }
+  }
+
   claim every id in 0..parts.size {
     every at, part in parts {
       if depends_on(part, id) { result[id].has(at) }
@@ -103,8 +133,14 @@ fn find_dependents(parts: [Part]) -> List<List<Size>> {
 
 // Everything starts unresolved, and a part is decided only once the rule forces it.
 pub fn settle(parts: [Part]) -> List<Status> {
+  proved require every part in parts { refers_below(part, parts.size) }
   claim is_outcome(parts, result)
+  claim every reopened: List<Status> {
+    if is_confirmed_by(reopened, result) and is_stuck(parts, reopened) { reopened == result }
+  }
+
   claim terminates
+  claim never panics
 
   dependents = find_dependents(parts)
   var statuses = List.filled(parts.size, Status.unresolved)
@@ -112,8 +148,9 @@ pub fn settle(parts: [Part]) -> List<Status> {
   while not pending.is_empty() {
     // A round either decides a part for good, or leaves nothing pending.
     decreases (statuses.count_of(:unresolved), pending.size)
+    invariant every id in pending { id < parts.size }
     invariant every other: List<Status> {
-      if is_reading(parts, other) { is_confirmed_by(statuses, other) }
+      if is_closed(parts, other) { is_confirmed_by(statuses, other) }
     }
 
     invariant every i, part in parts {
@@ -125,8 +162,9 @@ pub fn settle(parts: [Part]) -> List<Status> {
     for at, id in pending {
       invariant statuses.count_of(:unresolved) <= undecided
       invariant affected.is_empty() or statuses.count_of(:unresolved) < undecided
+      invariant every next in affected { next < parts.size }
       invariant every other: List<Status> {
-        if is_reading(parts, other) { is_confirmed_by(statuses, other) }
+        if is_closed(parts, other) { is_confirmed_by(statuses, other) }
       }
 
       invariant every i, part in parts {
@@ -142,6 +180,12 @@ pub fn settle(parts: [Part]) -> List<Status> {
     }
 
     pending = affected.keys()
+  }
+
+  prove every reopened: List<Status> {
+    if is_confirmed_by(reopened, statuses) and is_stuck(parts, reopened) {
+      is_closed(parts, reopened)
+    }
   }
 
   statuses

@@ -27,6 +27,9 @@ proof fn rules_agree(debate: Debate, parts: [Part], outcome: Outcome) {
     outcome.connections.size == debate.connections.size
   claim outcome.is_reading_of(debate)
     == standing.is_reading(parts, outcome.points + outcome.connections)
+  claim if outcome.is_stuck(debate) {
+    standing.is_stuck(parts, outcome.points + outcome.connections)
+  }
 
   statuses = outcome.points + outcome.connections
   first = debate.points.size
