@@ -1,5 +1,5 @@
 // Gives each point and connection of a debate its status, and says why in a few words.
-part proofs/outcome
+part fairness, proofs/outcome
 
 import ./debate { Debate, Target, lists }
 import ./posts { Stance }
@@ -139,53 +139,6 @@ pub fn Outcome.of(debate: Debate) -> Outcome {
   }
 
   Outcome { points, connections }
-}
-
-// Points that only reply to each other never make a winner or a loser, whatever their stances. This
-// is worded without the rules, so it would catch a slip in them too.
-pub proof fn nobody_wins_a_circle(debate: Debate, circle: [Size]) {
-  require every id in circle {
-    any connection in debate.connections { connection.target == :point(id) }
-  }
-
-  require every connection in debate.connections {
-    if circle.has(connection.subject) {
-      every source in connection.sources { circle.has(source) }
-    }
-  }
-
-  claim if Outcome.of(debate) returns outcome {
-    every id in circle { has_status(outcome.points, id, :unresolved) }
-  }
-
-  if Outcome.of(debate) returns outcome {
-    reopened = Outcome {
-      points: List.filled_by(debate.points.size, id => if circle.has(id) {
-        Status.unresolved
-      } else {
-        outcome.points[id]
-      }),
-      connections: List.filled_by(
-        debate.connections.size,
-        id => if circle.has(debate.connections[id].subject) {
-          Status.unresolved
-        } else {
-          outcome.connections[id]
-        },
-      ),
-    }
-
-    prove reopened.is_confirmed_by(outcome)
-    prove every id, connection in debate.connections {
-      if circle.has(connection.subject) { reopened.is_right_for_connection(debate, id) }
-    } by {
-      prove every source in connection.sources { has_status(reopened.points, source, :unresolved) }
-      prove has_status(reopened.points, connection.sources[0], :unresolved)
-      prove reopened.all_are(debate, :connection(id), :challenges, :unresolved)
-    }
-
-    prove reopened.is_stuck(debate)
-  }
 }
 
 // A note has to fit on a card, so it names only the first few.

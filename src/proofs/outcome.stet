@@ -1,4 +1,4 @@
-// Carries what's proved of parts over to a debate's points and connections.
+// Lemmas for the claims in outcome.stet and fairness.stet.
 part of outcome
 
 spec fn are_shifted(ids: [Size], shifted: [Size], offset: Int) -> Bool {
@@ -79,4 +79,98 @@ proof fn list_agrees(
 
   claim (shifted.size > 0)
     == any connection in debate.connections { connection.bears_on(target, stance) }
+}
+
+spec fn Outcome.at_places(self, places: Numbering) -> Outcome {
+  Outcome {
+    points: places.points.map(place => @points.get(place) else Status.unresolved),
+    connections: places.connections.map(place => @connections.get(place) else Status.unresolved),
+  }
+}
+
+proof fn reading_survives_renumbering(
+  first: Debate,
+  second: Debate,
+  there: Numbering,
+  back: Numbering,
+  reading: Outcome,
+) {
+  require there.carries(first, second, back), back.carries(second, first, there)
+  require reading.is_reading_of(second)
+  claim reading.at_places(there).is_reading_of(first)
+
+  moved = reading.at_places(there)
+  prove every id, place in there.points { moved.is_right_for_point(first, id) } by {
+    replies_survive_renumbering(
+      first,
+      second,
+      there,
+      back,
+      reading,
+      :point(id),
+      :point(place),
+      :supports,
+    )
+    replies_survive_renumbering(
+      first,
+      second,
+      there,
+      back,
+      reading,
+      :point(id),
+      :point(place),
+      :challenges,
+    )
+    prove reading.is_right_for_point(second, place)
+  }
+
+  prove every id, place in there.connections { moved.is_right_for_connection(first, id) } by {
+    replies_survive_renumbering(
+      first,
+      second,
+      there,
+      back,
+      reading,
+      :connection(id),
+      :connection(place),
+      :challenges,
+    )
+    prove reading.is_right_for_connection(second, place)
+  }
+}
+
+proof fn replies_survive_renumbering(
+  first: Debate,
+  second: Debate,
+  there: Numbering,
+  back: Numbering,
+  reading: Outcome,
+  from: Target,
+  to: Target,
+  stance: Stance,
+) {
+  require there.carries(first, second, back), back.carries(second, first, there)
+  require reading.connections.size == second.connections.size, there.moves(from, to)
+  claim every status: Status {
+    reading.at_places(there).any_is(first, from, stance, status)
+      == reading.any_is(second, to, stance, status)
+  }
+
+  claim every status: Status {
+    reading.at_places(there).all_are(first, from, stance, status)
+      == reading.all_are(second, to, stance, status)
+  }
+
+  claim (any connection in first.connections { connection.bears_on(from, stance) })
+    == (any connection in second.connections { connection.bears_on(to, stance) })
+
+  prove every id, connection in first.connections {
+    connection.bears_on(from, stance)
+      == second.connections[there.connections[id]].bears_on(to, stance)
+  }
+
+  prove every id, connection in second.connections {
+    connection.bears_on(to, stance)
+      == first.connections[back.connections[id]].bears_on(from, stance)
+  }
 }
