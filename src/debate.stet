@@ -1,5 +1,7 @@
 // Joins posts into a debate of points and connections. Both are numbered in the order of their
 // names, so nothing that's made from a Debate can depend on the order of posting.
+part proofs/debate
+
 import unicode
 import ./posts { Mistake, Post, Relation, Stance, Thread }
 
@@ -79,15 +81,6 @@ type Chain = List<List<Size>>
 
 data Stated { chain: Chain, stance: Stance, line: Int }
 
-spec fn Stated.is_well_formed(self, point_count: Int) -> Bool {
-  @chain.size > 0
-    and are_points(@chain[0], point_count)
-    and (every group in @chain {
-      every id in group { id < point_count }
-    })
-    and (@stance == :challenges or @chain.size == 2)
-}
-
 fn find_points(ids: Map<Text, Size>, names: [Text], line: Int) -> List<Size> {
   proved require every _, id in ids { id < ids.size }
   claim if succeeds {
@@ -125,8 +118,23 @@ fn Debate.describe_missing(self, chain: [List<Size>], known: [Chain]) -> Text {
   if similar is some(other) { "{message}, but there is '{@spell(other)}'" } else { message }
 }
 
-spec fn Connection.ends_as(self, chain: [List<Size>]) -> Bool {
-  chain.size == @depth + 2 and chain[@depth + 1].first() == @subject
+// Whether the chain is the one that identifies this point or connection.
+spec fn is_chain_of(chain: [List<Size>], target: Target, connections: [Connection]) -> Bool {
+  decreases chain.size
+
+  match target {
+    :point(id) => chain.size == 1 and chain[0].first() == id
+    :connection(id) => id < connections.size
+      and chain.size > 1
+      and connections[id].sources == chain[0]
+      and is_chain_of(chain[1..], connections[id].target, connections)
+  }
+}
+
+spec fn Stated.made(self, id: Size, connections: [Connection]) -> Bool {
+  id < connections.size
+    and connections[id].stance == @stance
+    and is_chain_of(@chain, :connection(id), connections)
 }
 
 fn Debate.connect(edit self, stated: Stated, target: Target) {
@@ -136,6 +144,11 @@ fn Debate.connect(edit self, stated: Stated, target: Target) {
     :connection(other) =>
       other < @connections.size and @connections[other].ends_as(stated.chain[1..])
   }
+
+  claim @connections.size == old @connections.size + 1 and extends(@connections, old @connections)
+  claim @connections[old @connections.size].sources == stated.chain[0]
+  claim @connections[old @connections.size].bears_on(target, stated.stance)
+  claim are_same_points(@points, old @points)
 
   id = @connections.size
   match target {
@@ -154,12 +167,36 @@ fn Debate.connect(edit self, stated: Stated, target: Target) {
 }
 
 fn Debate.connect_all(edit self, statements: [Stated]) {
+  proved require @connections.is_empty()
   proved require every stated in statements { stated.is_well_formed(@points.size) }
+  claim are_same_points(@points, old @points)
+
+  // No connection that was stated is lost, and none is made up.
+  claim if succeeds {
+    every stated in statements {
+      any id in 0..@connections.size { stated.made(id, @connections) }
+    }
+  }
+
+  claim if succeeds {
+    every id in 0..@connections.size {
+      any stated in statements { stated.made(id, @connections) }
+    }
+  }
 
   var ids = Map<Chain, Size>()
-  for stated in statements.sorted_by(each => (each.chain.size, each.chain[..])) {
-    invariant @points.size == old @points.size
+  sorted = statements.sorted_by(each => (each.chain.size, each.chain[..]))
+  for at, stated in sorted {
+    invariant are_same_points(@points, old @points)
     invariant every chain, id in ids { id < @connections.size and @connections[id].ends_as(chain) }
+    invariant every chain, id in ids { is_chain_of(chain, :connection(id), @connections) }
+    invariant every done in 0..at {
+      ids.get(sorted[done].chain) is some(id) and @connections[id].stance == sorted[done].stance
+    }
+
+    invariant every id in 0..@connections.size {
+      any done in 0..at { ids.get(sorted[done].chain) == id }
+    }
 
     line = stated.line
     if ids.get(stated.chain) is some(id) {
@@ -175,8 +212,16 @@ fn Debate.connect_all(edit self, statements: [Stated]) {
         else fail Mistake { line, message: @describe_missing(rest, ids.keys()) })
     }
 
+    spec before = @connections
+    spec known = ids
     ids[stated.chain] = @connections.size
     @connect(stated, target)
+    prove every chain, id in known { is_chain_of(chain, :connection(id), @connections) } by {
+      chain_is_kept(chain, :connection(id), before, @connections)
+    }
+
+    prove is_chain_of(rest, target, @connections)
+    prove is_chain_of(stated.chain, :connection(before.size), @connections)
   }
 }
 
