@@ -87,6 +87,8 @@ fn find_points(ids: Map<Text, Size>, names: [Text], line: Int) -> List<Size> {
     result.is_empty() == names.is_empty() and every id in result { id < ids.size }
   }
 
+  claim if succeeds { are_listed_as(result, names, ids) }
+
   var found = names.map(name => {
     ids.get(unicode.name_key(name))
       else fail Mistake { line, message: "no point is named '{name}'" }
@@ -99,11 +101,38 @@ fn find_points(ids: Map<Text, Size>, names: [Text], line: Int) -> List<Size> {
 
 fn resolve(ids: Map<Text, Size>, post: Post, relation: Relation) -> Stated {
   proved require every _, id in ids { id < ids.size }
-  claim if succeeds { result.is_well_formed(ids.size) }
+  claim if succeeds {
+    result.is_well_formed(ids.size) and result.resolves(post, relation, ids)
+  }
 
   var chain: Chain = [find_points(ids, relation.partners + [post.name], relation.line)]
   for names in relation.target { chain.push(find_points(ids, names, relation.line)) }
   Stated { chain, stance: relation.stance, line: relation.line }
+}
+
+fn resolve_all(ids: Map<Text, Size>, all: [Post]) -> List<Stated> {
+  proved require every _, id in ids { id < ids.size }
+  claim if succeeds {
+    every stated in result { stated.is_well_formed(ids.size) }
+  }
+
+  claim if succeeds {
+    every stated in result {
+      any post in all {
+        any relation in post.relations { stated.resolves(post, relation, ids) }
+      }
+    }
+  }
+
+  claim if succeeds {
+    every post in all {
+      every relation in post.relations {
+        any stated in result { stated.resolves(post, relation, ids) }
+      }
+    }
+  }
+
+  all.flat_map(post => post.relations.map(relation => resolve(ids, post, relation)))
 }
 
 fn Debate.spell(self, chain: [List<Size>]) -> Text {
@@ -225,9 +254,93 @@ fn Debate.connect_all(edit self, statements: [Stated]) {
   }
 }
 
+spec fn Debate.is_called(self, id: Size, name: Str) -> Bool {
+  id < @points.size and unicode.name_key(@points[id].name) == unicode.name_key(name)
+}
+
+spec fn Debate.are_called(self, group: [Size], names: [Text]) -> Bool {
+  (every name in names {
+    any id in group { @is_called(id, name) }
+  })
+    and (every id in group {
+      any name in names { @is_called(id, name) }
+    })
+}
+
+// `groups` has the names between the arrows, as in `a + b -> c`.
+spec fn Debate.is_written_as(self, target: Target, groups: [List<Text>]) -> Bool {
+  decreases groups.size
+
+  match target {
+    :point(id) => groups.size == 1 and any name in groups[0] { @is_called(id, name) }
+    :connection(id) => id < @connections.size
+      and groups.size > 1
+      and @are_called(@connections[id].sources, groups[0])
+      and @is_written_as(@connections[id].target, groups[1..])
+  }
+}
+
+// Whether the connection has the stance, the sources and the target that this line of a post gives.
+spec fn Debate.says(self, connection: Connection, post: Post, relation: Relation) -> Bool {
+  opaque
+
+  connection.stance == relation.stance
+    and @are_called(connection.sources, relation.partners + [post.name])
+    and @is_written_as(connection.target, relation.target)
+}
+
+spec fn Point.is_from(self, post: Post) -> Bool {
+  @name == post.name
+    and @author == post.author
+    and @text == post.text
+    and @is_proposal == post.is_proposal
+}
+
 pub fn Debate.new(thread: Thread) -> Debate {
+  // Each post is one point, and no two points have the same name.
+  claim if succeeds { result.points.size == thread.posts.size }
+  claim if succeeds {
+    every post in thread.posts {
+      any point in result.points { point.is_from(post) }
+    }
+  }
+
+  claim if succeeds {
+    every point in result.points {
+      any post in thread.posts { point.is_from(post) }
+    }
+  }
+
+  claim if succeeds {
+    every id, point in result.points {
+      every other in 0..id { not result.is_called(other, point.name) }
+    }
+  }
+
+  // The connections are just those that the posts state.
+  claim if succeeds {
+    every post in thread.posts {
+      every relation in post.relations {
+        any connection in result.connections { result.says(connection, post, relation) }
+      }
+    }
+  }
+
+  claim if succeeds {
+    every connection in result.connections {
+      any post in thread.posts {
+        any relation in post.relations { result.says(connection, post, relation) }
+      }
+    }
+  }
+
   var debate = Debate { title: thread.title, points: [] }, ids = Map<Text, Size>()
-  for post in thread.posts.sorted_by(each => unicode.name_key(each.name)) {
+  sorted = thread.posts.sorted_by(each => unicode.name_key(each.name))
+  for at, post in sorted {
+    invariant debate.points.size == at
+      and every id, point in debate.points { point.is_from(sorted[id]) }
+    invariant is_index_of(ids, debate.points)
+    invariant every id, point in debate.points { is_listed_as(id, point.name, ids) }
     invariant ids.size == debate.points.size and debate.connections.is_empty()
     invariant every _, id in ids { id < ids.size }
 
@@ -245,9 +358,17 @@ pub fn Debate.new(thread: Thread) -> Debate {
     })
   }
 
-  debate.connect_all(
-    thread.posts.flat_map(post => post.relations.map(relation => resolve(ids, post, relation)))
-  )
+  statements = resolve_all(ids, thread.posts)
+  debate.connect_all(statements)
+  prove is_index_of(ids, debate.points)
+  prove every post in thread.posts {
+    every relation in post.relations {
+      any connection in debate.connections { debate.says(connection, post, relation) }
+    }
+  } by {
+    post_is_kept(statements, post, ids, debate)
+  }
+
   debate
 }
 
