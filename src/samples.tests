@@ -1,5 +1,6 @@
 // Generated debates for the other tests, and a slow model of the spec's rules that knows nothing of
 // the program's code.
+import random
 
 // With few names, the moves of a generated debate often meet, and often make circles.
 pub type Name = a | b | c | d | e | f | g | h
@@ -21,7 +22,17 @@ pub data Link { sources: List<Text>, is_support: Bool, target: Text }
 
 pub fn Link.name(self) -> Text { "{@sources.join(" + ")} -> {@target}" }
 
-pub data Sample { names: List<Text>, proposals: List<Text>, links: List<Link> }
+pub data Sample {
+  names: List<Text>,
+  proposals: List<Text>,
+  links: List<Link>,
+  title: Text? = none,
+  // These are by name. A point that's left out has no author, and a short text.
+  authors: Map<Text, Text> = Map(),
+  texts: Map<Text, Text> = Map(),
+}
+
+pub fn Sample.text_of(self, name: Str) -> Text { @texts.get(name) else "The text of {name}." }
 
 pub fn Sample.of(proposals: [Name], moves: [Move]) -> Sample {
   var links = List<Link>()
@@ -52,11 +63,36 @@ pub fn Sample.of(proposals: [Name], moves: [Move]) -> Sample {
   }
 }
 
-// Returns the lines of each post.
+const vocabulary: List<Text> = [
+  "a", "ill", "the", "warehouse", "café", "R&D", "<b>", "家賃が安い", "аренда",
+  "WWWWWWWWWWWWWWWWWWWW",
+]
+
+fn sentence(edit rng: random.Rng, most_words: Int) -> Text {
+  var words = List<Text>()
+  for _ in 0..=rng.below(most_words) { words.push(vocabulary[rng.below(vocabulary.size)]) }
+  words.join(" ")
+}
+
+// Adds a title, authors and texts of many lengths, so that the cards have many heights.
+pub fn Sample.worded(self, seed: u32) -> Sample {
+  var sample = self, rng = random.new(seed)
+  sample.title = sentence(edit rng, 20)
+  for name in @names {
+    sample.texts[name] = sentence(edit rng, 12)
+    if rng.below(2) == 0 { sample.authors[name] = sentence(edit rng, 4) }
+  }
+
+  sample
+}
+
+// Returns the lines of each post, and the title as if it were one.
 pub fn Sample.posts(self) -> List<List<Text>> {
-  @names.map(name => {
+  heading: List<List<Text>> = if @title is some(title) { [["title: {title}"]] } else { [] }
+  heading + @names.map(name => {
     kind = if @proposals.has(name) { "proposal" } else { "point" }
-    var lines: List<Text> = ["{kind} {name}: The text of {name}."]
+    byline = if @authors.get(name) is some(author) { " by {author}" } else { "" }
+    var lines: List<Text> = ["{kind} {name}{byline}: {@text_of(name)}"]
     for link in @links.filter(each => each.sources[0] == name) {
       verb = if link.is_support { "supports" } else { "challenges" }
       partners = if link.sources.size > 1 { " with {link.sources[1..].join(" + ")}" } else { "" }

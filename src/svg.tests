@@ -1,3 +1,4 @@
+import ./map_rules
 import ./samples { Move, Name, Sample }
 
 fn map_of(text: Str) -> Text {
@@ -53,4 +54,14 @@ test "every connection is drawn once, with the model's status" (
     title = link.name().replace(">", "&gt;")
     expect map.count("class='wire {stance} {statuses[link.name()]}'><title>{title}: ") == 1
   }
+}
+
+fn check_map(sample: Sample) { map_rules.check(sample, map_of(sample.text())) }
+
+test "the map of any small debate keeps the rules" (
+  proposals: List<Name>,
+  moves: List<Move>,
+  seed: u32,
+) {
+  check_map(Sample.of(proposals, moves).worded(seed))
 }
