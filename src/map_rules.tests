@@ -1,7 +1,7 @@
 // Checks a finished SVG against the rules in NOTES.md. It compares the picture with the sample that
 // was posted, and never looks at the program's Debate or Layout.
-import ./picture { Area, Element }
-import ./samples { Sample }
+import ./picture { Area, Element, Place }
+import ./samples { Link, Sample }
 
 // The headings, the map and the legend come one below another, and are all in view.
 fn check_page(page: Element) {
@@ -104,6 +104,150 @@ fn check_proposals(sample: Sample, cards: Map<Text, Area>) {
   }
 }
 
+fn stretches(stroke: [Place]) -> List<Area> {
+  List.filled_by(stroke.size - 1, at => {
+    expect (stroke[at].x == stroke[at + 1].x) != (stroke[at].y == stroke[at + 1].y)
+    Area.around(stroke[at..at + 2])
+  })
+}
+
+fn is_upright(stretch: Area) -> Bool { stretch.left == stretch.right }
+
+// Whether two parallel lines are too close to tell apart.
+fn run_together(a: Area, b: Area) -> Bool {
+  is_upright(a) == is_upright(b) and a.grown(8.0).overlaps(b)
+}
+
+fn is_on_edge(place: Place, card: Area) -> Bool {
+  card.left < place.x < card.right and (place.y == card.top or place.y == card.bottom)
+}
+
+// One connection as it's drawn. Only joint reasons have legs.
+data Arrow { link: Link, line: List<Place>, legs: List<List<Place>>, tip: List<Place> }
+
+fn Arrow.of(link: Link, status: Str, wires: [Element]) -> Arrow {
+  title = "{link.name()}: "
+  wire = wires.first_where(each => each.children[0].text.starts_with(title))
+    else panic("{link.name()} has no line")
+  expect wire.has_class(link.verb()) and wire.has_class(status)
+
+  lines = wire.only("line").strokes
+  legs = wire.all_of("bracket").flat_map(bracket => bracket.strokes)
+  expect lines.size == 1
+    and wire.all_of("casing").flat_map(casing => casing.strokes) == lines + legs
+  Arrow { link, line: lines[0], legs, tip: wire.only("tip").strokes[0] }
+}
+
+fn Arrow.stretches(self) -> List<Area> { stretches(@line) + @legs.flat_map(leg => stretches(leg)) }
+
+// Returns the place that's this far beyond the point of the tip, the way that it's pointing.
+fn Arrow.ahead(self, distance: F64) -> Place {
+  (point, center) = (@tip[0], Area.around(@tip).center())
+  scale = distance / ((point.x - center.x).abs() + (point.y - center.y).abs())
+  Place {
+    x: point.x + ((point.x - center.x) * scale).round(),
+    y: point.y + ((point.y - center.y) * scale).round(),
+  }
+}
+
+// It starts from each of its sources and no other card, and a bracket's legs meet at its line.
+fn Arrow.check_start(self, cards: Map<Text, Area>) {
+  starts: List<Place> = if @legs.is_empty() { [@line[0]] } else { @legs.map(leg => leg[0]) }
+  expect starts.size == @link.sources.size and @legs.size != 1
+  expect @link.sources.all(name => starts.any(start => is_on_edge(start, cards[name])))
+  expect @legs.all(leg => leg.last() == @line[0])
+}
+
+// The tip is a triangle or a diamond, and the line ends inside it, straight behind its point. If
+// the line's last corner is that close too, it comes in from the side.
+fn Arrow.check_tip(self) {
+  expect @tip.size == if @link.is_support { 3 } else { 4 }
+  end = Area.around(@line.last_items(1))
+  expect Area.around(@tip).overlaps(end)
+    and Area.around([@ahead(-7.0), @ahead(-10.0)]).encloses(end)
+  expect not Area.around(@line.last_items(2)).encloses(Area.around([@ahead(-6.0)]))
+}
+
+// Returns where the connection's ring or plus is. It has to be centered on this place.
+fn find_mark(marks: [Element], link: Link, status: Str, class: Str, place: Place) -> Area {
+  found = marks
+    .filter(group => group.has_class(link.verb()) and group.has_class(status))
+    .flat_map(group => group.all_of(class).map(mark => mark.area()))
+    .filter(area => area.center() == place)
+  expect found.size == 1
+  found[0]
+}
+
+// A tip, a ring or a plus, and the connections whose lines may touch it.
+data Symbol { area: Area, owners: List<Text>, is_before_ring: Bool = false }
+
+// An objection crosses each upright line on the way to its ring, and may do so with its tip.
+fn Symbol.is_crowded_by(self, stretch: Area) -> Bool {
+  @area.overlaps(stretch) and not (@is_before_ring and is_upright(stretch))
+}
+
+fn check_clearance(arrows: [Arrow], symbols: [Symbol], cards: [Area]) {
+  for at, symbol in symbols {
+    expect not cards.any(card => card.overlaps(symbol.area))
+    expect symbols[..at].filter(other => other.area.overlaps(symbol.area)) == []
+  }
+
+  var earlier = List<Area>()
+  for arrow in arrows {
+    name = arrow.link.name()
+    foreign = symbols.filter(symbol => not symbol.owners.has(name))
+    for stretch in arrow.stretches() {
+      expect not cards.any(card => card.overlaps(stretch))
+      expect not earlier.any(other => run_together(stretch, other))
+      expect foreign.filter(symbol => symbol.is_crowded_by(stretch)) == []
+    }
+
+    earlier.append(arrow.stretches())
+  }
+}
+
+fn check_arrows(sample: Sample, statuses: Map<Text, Text>, map: Element, cards: Map<Text, Area>) {
+  wires = map.all_of("wire")
+  marks = map.children.filter(group => group.children.any(child => child.tag == "circle"))
+  expect wires.size == sample.links.size
+  expect map.all_of("joint").size == sample.links.count(link => link.sources.size > 1)
+  expect map.all_of("ring").size == sample.links.count(link => not cards.has(link.target))
+  expect marks.all(mark => wires.all(wire => wire.order < mark.order))
+
+  arrows = sample.links.map(link => Arrow.of(link, statuses[link.name()], wires))
+  var symbols = List<Symbol>()
+  for arrow in arrows {
+    (link, name) = (arrow.link, arrow.link.name())
+    arrow.check_start(cards)
+    arrow.check_tip()
+    symbols.push(Symbol {
+      area: Area.around(arrow.tip),
+      owners: [name],
+      is_before_ring: not cards.has(link.target),
+    })
+
+    if link.sources.size > 1 {
+      joint = find_mark(marks, link, statuses[name], "joint", arrow.line[0])
+      expect joint.encloses(find_mark(marks, link, statuses[name], "plus", arrow.line[0]))
+      symbols.push(Symbol { area: joint, owners: [name] })
+    }
+
+    if arrows.first_where(other => other.link.name() == link.target) is some(target) {
+      // The tip touches a ring, and the challenged line runs right through that ring's center.
+      center = arrow.ahead(5.0)
+      ring = find_mark(marks, link, statuses[name], "ring", center)
+      expect ring == Area.around([center]).grown(5.0)
+      diameter = Area { ..ring, left: center.x, right: center.x }
+      expect stretches(target.line).any(stretch => stretch.encloses(diameter))
+      symbols.push(Symbol { area: ring, owners: [name, link.target] })
+    } else {
+      expect is_on_edge(arrow.ahead(1.0), cards[link.target])
+    }
+  }
+
+  check_clearance(arrows, symbols, cards.values())
+}
+
 pub fn check(sample: Sample, source: Str) {
   page = picture.read(source)
   check_page(page)
@@ -113,4 +257,5 @@ pub fn check(sample: Sample, source: Str) {
   cards = check_cards(sample, statuses, map)
   check_lanes(map, cards)
   check_proposals(sample, cards)
+  check_arrows(sample, statuses, map, cards)
 }

@@ -22,6 +22,10 @@ pub data Link { sources: List<Text>, is_support: Bool, target: Text }
 
 pub fn Link.name(self) -> Text { "{@sources.join(" + ")} -> {@target}" }
 
+pub fn Link.verb(self) -> Str {
+  if @is_support { "supports" } else { "challenges" }
+}
+
 pub data Sample {
   names: List<Text>,
   proposals: List<Text>,
@@ -63,6 +67,35 @@ pub fn Sample.of(proposals: [Name], moves: [Move]) -> Sample {
   }
 }
 
+// Generated debates are mostly one big circle. This one is larger, with replies several rows deep.
+pub fn Sample.deep(seed: u32) -> Sample {
+  var rng = random.new(seed), links = List<Link>()
+  names = List<Text>.filled_by(2 + rng.below(24), id => "n{id}" + "-and-so-on".repeat(rng.below(4)))
+  for id, name in names {
+    for _ in 0..1 + rng.below(3) / 2 {
+      var sources: List<Text> = [name]
+      while rng.below(5) == 0 {
+        sources.push_unique(names[min(id + 1 + rng.below(3), names.size - 1)])
+      }
+
+      reach = if rng.below(12) == 0 { names.size } else { max(id, 1) }
+      var link = Link {
+        sources: sources.sorted(),
+        is_support: rng.below(2) == 0,
+        target: names[rng.below(reach)],
+      }
+
+      if rng.below(4) == 0 and rng.choice(links) is some(earlier) {
+        link = Link { ..link, is_support: false, target: earlier.name() }
+      }
+
+      if not links.any(other => other.name() == link.name()) { links.push(link) }
+    }
+  }
+
+  Sample { names, proposals: names.first_items(rng.below(5)), links }
+}
+
 const vocabulary: List<Text> = [
   "a", "ill", "the", "warehouse", "café", "R&D", "<b>", "家賃が安い", "аренда",
   "WWWWWWWWWWWWWWWWWWWW",
@@ -94,9 +127,8 @@ pub fn Sample.posts(self) -> List<List<Text>> {
     byline = if @authors.get(name) is some(author) { " by {author}" } else { "" }
     var lines: List<Text> = ["{kind} {name}{byline}: {@text_of(name)}"]
     for link in @links.filter(each => each.sources[0] == name) {
-      verb = if link.is_support { "supports" } else { "challenges" }
       partners = if link.sources.size > 1 { " with {link.sources[1..].join(" + ")}" } else { "" }
-      lines.push("  {verb} {link.target}{partners}")
+      lines.push("  {link.verb()} {link.target}{partners}")
     }
 
     lines

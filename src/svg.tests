@@ -1,5 +1,5 @@
 import ./map_rules
-import ./samples { Move, Name, Sample }
+import ./samples { Link, Move, Name, Sample }
 
 fn map_of(text: Str) -> Text {
   read = debate.read(text)
@@ -64,4 +64,48 @@ test "the map of any small debate keeps the rules" (
   seed: u32,
 ) {
   check_map(Sample.of(proposals, moves).worded(seed))
+}
+
+test "the map of a deep debate keeps the rules" (seed: u32) {
+  check_map(Sample.deep(seed).worded(seed))
+}
+
+// In the first, a line crosses an objection's tip. In the second, an objection turns inside its
+// tip.
+test "an objection finds its line when another is just beside it" {
+  seed: u32 = each(22, 1424744165)
+  check_map(Sample.deep(seed).worded(seed))
+}
+
+type Shape = fan | shared_by_all | one_bracket | one_line_disputed | nested | circle
+
+// At the larger sizes, cards have to grow to take their lines, to an odd or an even width.
+test "the map of an awkward debate keeps the rules" {
+  (shape, size) = (each(Shape.all), each(2, 3, 20, 21))
+  names = List<Text>.filled_by(size, id => "n{id.zero_pad(2)}")
+  var links = List<Link>()
+  for id in 1..size {
+    reason = Link { sources: [names[id]], is_support: true, target: names[0] }
+    objection = Link { ..reason, is_support: false }
+    match shape {
+      :fan => links.push(if id % 2 == 0 { objection } else { reason })
+      :shared_by_all => links.push(Link { ..reason, sources: [names[0]], target: names[id] })
+      :one_bracket => links = [Link { ..reason, sources: names[1..] }]
+      :one_line_disputed | :nested if id == 1 => links.push(reason)
+      :one_line_disputed => links.push(Link { ..objection, target: links[0].name() })
+      :nested => links.push(Link { ..objection, target: links[id - 2].name() })
+      :circle => links.push(Link { ..objection, target: names[id % (size - 1) + 1] })
+    }
+  }
+
+  proposals = if shape == :shared_by_all { names[1..] } else { names[..1] }
+  check_map(Sample { names, proposals, links }.worded(1))
+}
+
+test "the map of a single point keeps the rules" {
+  check_map(Sample {
+    names: ["a"],
+    proposals: if each(true, false) { ["a"] } else { [] },
+    links: [],
+  })
 }
