@@ -3,6 +3,8 @@ import tasks
 import server/scenarios {
   CommandResult, check_all_or_nothing, read_file, run_command, start_command,
 }
+import ./map_rules
+import ./samples { Move, Name, Sample }
 
 const showcase: [u8] = embed "../examples/showcase.debate"
 
@@ -109,6 +111,37 @@ test "saves what it would have printed" with scenarios {
     map = run_command("in").stdout
     expect map.starts_with("<svg") and read_file("old") == map
   })
+}
+
+fn check_any_order(sample: Sample, seed: u32) {
+  reposted = sample.reposted(seed)
+  map = saved_map(reposted)
+  map_rules.check(sample, map)
+  expect map == saved_map(sample.text())
+
+  statuses = sample.expected_statuses()
+  expected = statuses.map((name, status) => {
+    status.pad_end(12)
+      + name
+      + if sample.expected_note(statuses, name) is some(why) { ": {why}" } else { "" }
+  })
+
+  // This leaves out the title, and the heading of each section.
+  sections = run_command("--text", input: reposted).stdout.split_text("\n\n").list()
+  expect sections.flat_map(section => section.lines()[1..].map(line => "{line}")).sorted()
+    == expected.sorted()
+}
+
+test "a small debate gives one map and the model's list, in any order" (
+  proposals: List<Name>,
+  moves: List<Move>,
+  seed: u32,
+) with scenarios {
+  with_tool(() => check_any_order(Sample.of(proposals, moves).worded(seed), seed))
+}
+
+test "a deep debate gives one map and the model's list, in any order" (seed: u32) with scenarios {
+  with_tool(() => check_any_order(Sample.deep(seed).worded(seed), seed))
 }
 
 test "a shared reason is between its proposals when it challenges another" with scenarios {

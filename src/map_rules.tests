@@ -248,6 +248,20 @@ fn check_arrows(sample: Sample, statuses: Map<Text, Text>, map: Element, cards: 
   check_clearance(arrows, symbols, cards.values())
 }
 
+// A card shows its note, and a line has its own as a tooltip.
+fn check_notes(sample: Sample, statuses: Map<Text, Text>, map: Element) {
+  for card in map.all_of("card") {
+    if sample.expected_note(statuses, card.attributes["id"].trim_prefix("point-")) is some(note) {
+      expect letters(card.only("note")) == note.replace(" ", "")
+    }
+  }
+
+  tooltips = sample.links.map(
+    link => "{link.name()}: {sample.expected_note(statuses, link.name()) else "holds"}"
+  )
+  expect map.all_of("wire").map(wire => wire.children[0].text).sorted() == tooltips.sorted()
+}
+
 pub fn check(sample: Sample, source: Str) {
   page = picture.read(source)
   check_page(page)
@@ -258,4 +272,5 @@ pub fn check(sample: Sample, source: Str) {
   check_lanes(map, cards)
   check_proposals(sample, cards)
   check_arrows(sample, statuses, map, cards)
+  check_notes(sample, statuses, map)
 }

@@ -137,6 +137,41 @@ pub fn Sample.posts(self) -> List<List<Text>> {
 
 pub fn Sample.text(self) -> Text { @posts().map(lines => lines.join("\n")).join("\n") }
 
+fn shuffled(edit rng: random.Rng, take texts: List<Text>) -> List<Text> {
+  rng.shuffle(edit texts)
+  texts
+}
+
+// Writes the same debate in another order. Any one of its sources states each link, or two do, and
+// the names in a link come in any order and in capitals.
+pub fn Sample.reposted(self, seed: u32) -> Text {
+  var rng = random.new(seed), posts = @posts().map(lines => copy lines[..1])
+  first_point = posts.size - @names.size
+  for link in @links {
+    for _ in 0..=rng.below(2) {
+      sources = shuffled(edit rng, link.sources)
+      var groups = List<Text>()
+      for group in link.target.split_text(" -> ") {
+        groups.push(
+          shuffled(edit rng, group.split_text(" + ").map(name => name.upper_ascii())).join(" + ")
+        )
+      }
+
+      partners = if sources.size > 1 {
+        " with {sources[1..].join(" + ").upper_ascii()}"
+      } else {
+        ""
+      }
+
+      source = @names.find(sources[0]) else panic("a link starts from a point")
+      posts[first_point + source].push("{link.verb()} {groups.join(" -> ")}{partners}")
+    }
+  }
+
+  for edit lines in posts { rng.shuffle(edit lines[1..]) }
+  shuffled(edit rng, posts.map(lines => lines.join("\n"))).join("\n")
+}
+
 // Returns the status of each point and link by its name. It uses three-valued logic, in which 0 is
 // false, 1 is unknown and 2 is true, so that "and" is the minimum and "or" is the maximum.
 pub fn Sample.expected_statuses(self) -> Map<Text, Text> {
@@ -166,4 +201,39 @@ pub fn Sample.expected_statuses(self) -> Map<Text, Text> {
 
   words: List<Text> = ["answered", "unresolved", "standing"]
   Map.of_pairs(values.map((name, value) => (name, words[value])))
+}
+
+// A note names up to three, and otherwise two and a count.
+fn briefly(names: [Text]) -> Text {
+  if names is [a, b, _, _, ..] { "{a}, {b} and {names.size - 2} others" } else { names.join(", ") }
+}
+
+// Returns why the point or link doesn't stand, or none if it does.
+pub fn Sample.expected_note(self, statuses: Map<Text, Text>, name: Str) -> Text? {
+  status = statuses[name]
+  if status == "standing" { return none }
+
+  sources = @links.filter(link => link.name() == name).flat_map(link => link.sources)
+  var blamed = sources.filter(source => statuses[source] == status)
+  replies = @links
+    .filter(link => link.target == name)
+    .sorted_by(link => (link.is_support, link.sources[..]))
+  holding = replies.filter(link => statuses[link.name()] == "standing")
+  if status == "answered" {
+    answers = holding.filter(link => not link.is_support).map(link => link.sources.join(" + "))
+    if not blamed.is_empty() { return "falls with {briefly(blamed)}" }
+    return if answers.is_empty() {
+      "none of its reasons holds"
+    } else {
+      "answered by {briefly(answers)}"
+    }
+  }
+
+  for link in replies.filter(each => statuses[each.name()] == "unresolved") {
+    if link.is_support and not holding.is_empty() { continue }
+    is_source_open = link.sources.any(source => statuses[source] == "unresolved")
+    blamed.push(if is_source_open { link.sources.join(" + ") } else { link.name() })
+  }
+
+  "waits on {briefly(blamed)}"
 }
