@@ -29,6 +29,17 @@ expect_exit 2 "$PROGRAM" -o in < in
 expect_text err 'would overwrite the debate'
 expect_text in 'proposal a: Yes'
 
+# Another name for the debate is still the debate.
+ln -s in soft
+ln in hard
+for name in soft hard; do
+  expect_exit 2 "$PROGRAM" in -o "$name"
+  expect_text err 'would overwrite the debate'
+  expect_exit 2 "$PROGRAM" "$name" -o in
+  expect_text err 'would overwrite the debate'
+  expect_text in 'proposal a: Yes'
+done
+
 echo 'supports a' > wrong
 expect_exit 1 "$PROGRAM" wrong
 expect_text err 'line 1'
