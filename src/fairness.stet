@@ -108,6 +108,8 @@ pub proof fn order_never_changes_a_status(
 
   if Outcome.of(first) returns ours and Outcome.of(second) returns theirs {
     reading_survives_renumbering(first, second, there, back, theirs)
+
+    // The same holds the other way, so neither outcome decides more than the other.
     reading_survives_renumbering(second, first, back, there, ours)
     prove ours.is_confirmed_by(theirs.at_places(there))
     prove theirs.is_confirmed_by(ours.at_places(back))

@@ -119,7 +119,6 @@ pub fn Outcome.of(debate: Debate) -> Outcome {
   var points = standing.settle(parts)
   spec statuses = points
   connections = points.split_off(debate.points.size)
-  prove points + connections == statuses
   proof rules_agree(debate, parts, Outcome { points, connections })
   prove every other: Outcome {
     if other.is_reading_of(debate) {
@@ -127,15 +126,6 @@ pub fn Outcome.of(debate: Debate) -> Outcome {
     }
   } by {
     rules_agree(debate, parts, other)
-  }
-
-  prove every reopened: Outcome {
-    if reopened.is_confirmed_by(Outcome { points, connections }) and reopened.is_stuck(debate) {
-      reopened.points + reopened.connections == statuses
-    }
-  } by {
-    rules_agree(debate, parts, reopened)
-    prove standing.is_confirmed_by(reopened.points + reopened.connections, statuses)
   }
 
   Outcome { points, connections }

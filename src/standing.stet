@@ -149,6 +149,8 @@ pub fn settle(parts: [Part]) -> List<Status> {
     // A round either decides a part for good, or leaves nothing pending.
     decreases (statuses.count_of(:unresolved), pending.size)
     invariant every id in pending { id < parts.size }
+
+    // All that's been decided so far was forced.
     invariant every other: List<Status> {
       if is_closed(parts, other) { is_confirmed_by(statuses, other) }
     }

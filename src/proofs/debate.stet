@@ -88,8 +88,6 @@ proof fn names_are_kept(
   claim debate.is_written_as(target, groups)
   decreases chain.size
 
-  prove debate.are_called(chain[0], groups[0])
-
   if target is :connection(id) {
     names_are_kept(chain[1..], groups[1..], debate.connections[id].target, ids, debate)
   }
@@ -113,7 +111,6 @@ proof fn statement_is_kept(
 
   claim debate.says(debate.connections[id], post, relation)
 
-  prove debate.are_called(stated.chain[0], relation.partners + [post.name])
   names_are_kept(stated.chain[1..], relation.target, debate.connections[id].target, ids, debate)
 }
 

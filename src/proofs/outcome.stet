@@ -163,14 +163,4 @@ proof fn replies_survive_renumbering(
 
   claim (any connection in first.connections { connection.bears_on(from, stance) })
     == (any connection in second.connections { connection.bears_on(to, stance) })
-
-  prove every id, connection in first.connections {
-    connection.bears_on(from, stance)
-      == second.connections[there.connections[id]].bears_on(to, stance)
-  }
-
-  prove every id, connection in second.connections {
-    connection.bears_on(to, stance)
-      == first.connections[back.connections[id]].bears_on(from, stance)
-  }
 }
