@@ -32,4 +32,6 @@ None.
   objection. Points that lead to no proposal go at the right.
 - The points of a circle share a row, apart from proposals, and their lines loop below the cards.
 - A bracket's members are the cards that its legs touch. In a tangle, it may pass over others.
+- A ring marks the line that an objection challenges. In a tangle, another line may cross the diamond
+  beside it, but never the ring.
 - A saved map replaces the old file whole or not at all, and never replaces the debate itself.

@@ -52,22 +52,38 @@ A card says why it doesn't stand, and so does a line if you hover over it.
 
 ## What's proved, and what's tested
 
-Proved, for any debate once it has been read:
+Proved of joining the posts, whenever they're accepted (src/debate.stet):
+- Each post becomes one point, with its own name, author and text.
+- The connections are just those that the posts state, with the same sources, stance and target.
+- Each connection is listed once under its target, as a reason or an objection as its stance says,
+  and nothing else is.
+
+Proved of the statuses, for any debate once it's joined (src/outcome.stet, src/fairness.stet):
 - Every point and connection gets exactly the status that the rules above give it. So an objection
   counts only while it stands, and joint reasons fail together.
-
-Proved of the step that works out the statuses:
-- It never takes a side in a circle. It decides only what every consistent reading agrees on.
+- A circle that the rest of the debate doesn't settle stays unresolved. All that's decided is so in
+  every reading that keeps the rules.
 - The order of the points and connections changes no status.
 - Nothing is answered unless there's an objection somewhere.
+- Working them out always finishes, and can't crash unless memory runs out.
 
-Only tested:
-- Reading the text and joining its posts into connections. Generated debates are shuffled and
-  compared with a separate model of the rules.
-- The picture: each point appears once with its status, no card or line covers a card, no two lines
-  merge, each line ends where it should, and a shared reason lies between the proposals that it
-  supports, whatever else it challenges.
-- The notes that say why.
-- That the program finishes. It's run on debates of 3,000 points in eight awkward shapes.
+The proofs begin after the text has been read into posts, and stop before anything is drawn or
+printed. These are only tested:
+- Reading the text, which debates are accepted or refused, and that a connection which is stated
+  twice appears once.
+- That the map and the list show the right statuses, and the notes that say why. Generated debates
+  are compared with a separate model of the rules.
+- That the same posts in any order give the same debate, and the same map byte for byte.
+- The picture. The SVG of each generated debate is read back and checked (src/map_rules.tests):
+  - Each point has one card, which is on the page, holds all its text and is covered by nothing.
+  - Proposals share the top row, and a shared reason lies between those that it supports.
+  - Each line or bracket starts at its sources, and no two lines merge.
+  - Each tip points at its card, or at a ring that's on the challenged line and no other.
+- That a saved map replaces the old file whole or not at all, and never replaces the debate.
+- That the rest of the program finishes, and how fast. It's run on debates of 3,000 points in eight
+  awkward shapes.
+
+Outside the step that works out the statuses, any index or sum that the compiler can't prove safe is
+checked at run time. No test checks the colors and dashes, or measures text in a real font.
 
 Text is wrapped by Helvetica's widths, which Arial shares. Other scripts get a roomy estimate.
