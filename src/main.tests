@@ -105,6 +105,13 @@ test "lists the statuses of a file or of standard input" with scenarios {
   })
 }
 
+test "an objection counts when it follows a soft line break" with scenarios {
+  with_tool(() => {
+    input = "proposal a: Yes\npoint b: No\u{2028}  challenges a\n"
+    expect run_command("--text", input: input).stdout.contains("answered    a: answered by b")
+  })
+}
+
 test "saves what it would have printed" with scenarios {
   with_tool(() => {
     expect run_command("in -o old") == CommandResult {}
