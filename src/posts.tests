@@ -1,3 +1,6 @@
+import random
+import ./samples { Sample }
+
 fn mistake_in(input: [u8]) -> Text {
   _ = read(input) catch e { return "{e.line}: {e.message}" }
   "no mistake"
@@ -43,6 +46,34 @@ test "reads a title, posts and what they bear on" {
 
 test "a byte-order mark, CR LF and extra spaces change nothing" {
   expect read("\u{feff}point\ta  by Bo :\u{a0}Two   words \r\n") == read("point a by Bo: Two words")
+}
+
+// Unicode's white space is a tab, the spaces proper, and the characters that break a line.
+fn white_space(breaks_line: Bool) -> List<Text> {
+  List<Char?>
+    .filled_by(0x10000, code => Char.of(u32(code)))
+    .filter_map(c => c)
+    .filter(c => c.is_space() and (c != '\t' and unicode.category(c).label != "Zs") == breaks_line)
+    .map(c => "{c}")
+}
+
+const line_ends: List<Text> = white_space(breaks_line: true) + ["\r\n"]
+const spaces: List<Text> = white_space(breaks_line: false)
+
+test "any line breaks and spaces give the same posts, on the same lines" (seed: u32) {
+  plain = Sample.deep(seed).worded(seed).text()
+  var rng = random.new(seed), varied = ""
+  for line in plain.lines() {
+    varied.add(line.replace(" ", spaces[rng.below(spaces.size)]))
+    varied.add(line_ends[rng.below(line_ends.size)])
+  }
+
+  expect read(varied) == read(plain)
+}
+
+test "a mistake has the same line number with any line break" {
+  end = line_ends[each(0..line_ends.size)]
+  expect mistake_in(concat(["point a: A{end}{end}", [255]])) == "3: the line isn't UTF-8"
 }
 
 test "a name can be in any script" {
