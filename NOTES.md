@@ -22,6 +22,7 @@ None.
 - Proposals don't rule each other out unless one challenges another, so several can stand at once.
 - Proposals that share the most points become neighbors, and ties in the layout go by name. A point
   that supports several proposals counts as shared by those alone.
+- Any line break ends a line: LF, CR, CR LF, a vertical tab, a form feed, U+0085, U+2028 or U+2029.
 - Names match whatever their case. They hold letters, digits, `-` and `_`, and `with` isn't one.
 - A connection that's stated twice, as by both of two joint reasons, counts once.
 - A name that's unknown or used twice, a missing connection, a connection that both supports and

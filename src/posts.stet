@@ -101,9 +101,18 @@ fn Thread.add_line(edit self, line: Int, text: Str) {
   }
 }
 
+// Besides LF, these end a line. Text that's pasted from a word processor or a design tool has them.
+const line_breaks: List<Text> = ["\r\n", "\r", "\u{b}", "\u{c}", "\u{85}", "\u{2028}", "\u{2029}"]
+
+fn with_plain_breaks(input: [u8]) -> List<u8> {
+  var plain = copy (input.strip_prefix("\u{feff}") else input)
+  for line_break in line_breaks { plain = plain.replace(line_break, "\n") }
+  plain
+}
+
 pub fn read(input: [u8]) -> Thread {
   var thread = Thread {}, line = 0
-  for bytes in (input.strip_prefix("\u{feff}") else input).split('\n') {
+  for bytes in with_plain_breaks(input).split('\n') {
     line += 1
     written = bytes.utf8() else fail Mistake { line, message: "the line isn't UTF-8" }
     text = unicode.words(written).join(" ")
