@@ -40,6 +40,11 @@ for name in soft hard; do
   expect_text in 'proposal a: Yes'
 done
 
+# So is the file that a pipe was filled from.
+expect_exit 2 sh -c 'cat in | "$PROGRAM" -o in'
+expect_text err 'would overwrite the debate'
+expect_text in 'proposal a: Yes'
+
 echo 'supports a' > wrong
 expect_exit 1 "$PROGRAM" wrong
 expect_text err 'line 1'
