@@ -1,7 +1,7 @@
 // These tests run the real main on a simulated machine.
 import tasks
 import server/scenarios {
-  CommandResult, check_all_or_nothing, read_file, run_command, start_command,
+  CommandResult, check_all_or_nothing, read_file, run_command, start_command, write_file,
 }
 import ./map_rules
 import ./samples { Move, Name, Sample }
@@ -215,6 +215,37 @@ test "a run that's refused leaves every file alone" with scenarios {
     expect run_command("in -o ./in") == refusal(2, "the output would overwrite the debate")
     expect run_command("in -o x/y").exit_code == 3
     expect read_file("in") == lease and read_file("old") == "An earlier map"
+  })
+}
+
+// How the posts in a file can reach the program.
+type Route = named | piped | reordered | with_more_posts | mistake_left_out
+
+test "a file that the posts came from is never replaced" (seed: u32) with scenarios {
+  with_tool(() => {
+    sample = Sample.deep(seed).worded(seed)
+    for route in Route.all {
+      written = if route == :mistake_left_out { "oops\n{sample.text()}" } else { sample.text() }
+      write_file("team", written)
+      run = match route {
+        :named => run_command("team -o team")
+        :piped | :mistake_left_out => run_command("-o team", input: sample.text())
+        :reordered => run_command("-o team", input: sample.reposted(seed))
+        :with_more_posts => run_command("-o team", input: "{typefaces}{written}")
+      }
+
+      expect run == refusal(2, "the output would overwrite the debate")
+      expect read_file("team") == written
+    }
+  })
+}
+
+test "an earlier map or list is replaced, even if its title looks like a post" with scenarios {
+  with_tool(() => {
+    input = "title: proposal a: Yes or no?\nproposal a: Yes"
+    for options in ["", "", " --text", " --text", ""] {
+      expect run_command("-o old{options}", input: input) == CommandResult {}
+    }
   })
 }
 
