@@ -52,5 +52,9 @@ expect_text err 'line 1'
 expect_exit 2 "$PROGRAM" missing
 expect_text err 'no such file or folder'
 
+ln -s loop loop
+expect_exit 3 "$PROGRAM" in -o loop
+expect_text err "couldn't write the output"
+
 expect_exit 0 "$PROGRAM" --help
 expect_text out usage
