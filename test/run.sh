@@ -52,9 +52,15 @@ expect_text err 'line 1'
 expect_exit 2 "$PROGRAM" missing
 expect_text err 'no such file or folder'
 
+# An output that can't be written exits with 3, whatever is wrong and however the debate came.
 ln -s loop loop
-expect_exit 3 "$PROGRAM" in -o loop
-expect_text err "couldn't write the output"
+mkdir folder
+for name in loop loop/map missing/map in/map folder "$(printf '%0300d' 0)"; do
+  for command in '"$PROGRAM" in -o "$0"' '"$PROGRAM" -o "$0" < in' 'cat in | "$PROGRAM" -o "$0"'; do
+    expect_exit 3 sh -c "$command" "$name"
+    expect_text err "couldn't write the output"
+  done
+done
 
 expect_exit 0 "$PROGRAM" --help
 expect_text out usage
