@@ -35,4 +35,5 @@ None.
 - A bracket's members are the cards that its legs touch. In a tangle, it may pass over others.
 - A ring marks the line that an objection challenges. In a tangle, another line may cross the diamond
   beside it, but never the ring.
-- A saved map replaces the old file whole or not at all, and never replaces the debate itself.
+- A saved map replaces the old file whole or not at all. It never replaces a file that has one of the
+  debate's posts, with the same name and text, or a file that can't be read to check that.

@@ -2,7 +2,7 @@
 import cli
 import io
 import system
-import ./debate
+import ./debate { Debate }
 import ./outcome { Outcome }
 import ./posts { Mistake }
 import ./report
@@ -20,28 +20,27 @@ Options is cli.Cli { file as "FILE", out as "-o --out" }
 
 data Failure { exit_code: u8, message: Text }
 
-fn refuse_to_overwrite(input: io.Stat?, out: cli.File?) {
-  if input is some(from)
-      and out is some(file)
-      and io.stat(file.path()) is some(to)
-      and from.is_same_file(to) {
-    fail Failure { exit_code: 2, message: "the output would overwrite the debate" }
-  }
+// This goes by what the file holds, since a pipe doesn't say which files it was filled from.
+fn has_a_post_of(read: Debate, file: Path) -> Bool {
+  stat = io.stat(file) else return false
+  if stat.kind != :file { return false }
+  posted = Set.of(read.points.map(point => (point.name, point.text)))
+  posts.find_in(io.read(file)).any(post => posted.has((post.name, post.text)))
 }
 
-fn read_input(options: Options) -> List<u8> {
-  if options.file?.path() is some(path) {
-    refuse_to_overwrite(io.stat(path), options.out)
-    return io.reader(path).read_all()
+fn write_output(read: Debate, out: Path?, output: Str) {
+  if out is some(file) and has_a_post_of(read, file) {
+    fail Failure { exit_code: 2, message: "the output would overwrite the debate" }
   }
 
-  redirected = io.open_stdin() else return io.read_stdin()
-  refuse_to_overwrite(redirected.stat(), options.out)
-  redirected.read_all()
+  io.save_or_print(out, add => add(output))
 }
 
 fn run(options: Options) {
-  input = read_input(options) catch io.Error(e) { fail Failure { exit_code: 2, message: "{e}" } }
+  input = io.reader_or_stdin(options.file?.path()).read_all() catch e {
+    fail Failure { exit_code: 2, message: "{e}" }
+  }
+
   read = debate.read(input) catch Mistake(e) {
     fail Failure { exit_code: 1, message: "line {e.line}: {e.message}" }
   }
@@ -52,7 +51,7 @@ fn run(options: Options) {
 
   outcome = Outcome.of(read)
   output = if options.text { report.write(read, outcome) } else { svg.draw(read, outcome) }
-  io.save_or_print(options.out?.path(), add => add(output)) catch e {
+  write_output(read, options.out?.path(), output) catch io.Error(e) {
     fail Failure { exit_code: 3, message: "couldn't write the output: {e}" }
   }
 }

@@ -121,3 +121,15 @@ pub fn read(input: [u8]) -> Thread {
 
   thread
 }
+
+// Returns the posts in a file that may have mistakes, or not be a debate at all. It reads each line
+// alone, so they have only what's on their first lines.
+pub fn find_in(input: [u8]) -> List<Post> {
+  var found = List<Post>()
+  for line in with_plain_breaks(input).split('\n') {
+    thread = read(line) catch _ { continue }
+    found.append(thread.posts)
+  }
+
+  found
+}
