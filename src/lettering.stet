@@ -84,3 +84,9 @@ test "wrapping loses nothing, and every line fits" (text: Text, is_bold: Bool) {
   expect lines.all(line => font.width(line) <= 60)
   expect lines.join("").replace(" ", "") == unicode.words(text).join("")
 }
+
+test "a line of numbered keycaps stays inside a card" {
+  // An emoji is 1.25 em wide, so only 10 fit in the 176 px of a point's card.
+  keycap = "1\u{fe0f}\u{20e3}"
+  expect Font { size: 14 }.wrap(keycap.repeat(12), 176) == [keycap.repeat(10), keycap.repeat(2)]
+}
