@@ -20,16 +20,38 @@ const bold_widths: List<Int> = [
   62, 28, 28, 56, 28, 89, 62, 62, 62, 62, 39, 56, 34, 62, 56, 78, 56, 56, 50, 39, 28, 39, 59,
 ]
 
+// These are wider than their plain letters, or than the guess for their case.
+const wide_letters: List<(Text, Int)> = [
+  ("ìíîïĩīĭ", 28),
+  ("ľť", 48),
+  ("ď", 72),
+  ("æǽœπψωώмфшщыюљњ", 97),
+  ("ЉЊЩЮ₧", 110),
+]
+
+fn Font.ascii_width(self, byte: u8) -> Int? {
+  if byte is not ' '..='~' { return none }
+  if @is_bold { bold_widths[byte - ' '] } else { regular_widths[byte - ' '] }
+}
+
+// A viewer may draw any symbol as an emoji, and U+FE0F asks for one, even of a digit.
+fn may_be_emoji(c: Char) -> Bool { c == '\u{fe0f}' or unicode.category(c).label == "So" }
+
 // Beyond Latin letters and their accents, the viewer chooses the font, so these are roomy guesses.
 fn Font.grapheme_width(self, grapheme: Str) -> Int {
-  base = if grapheme.is_ascii() { grapheme[0] } else { unicode.nfd(grapheme)[0] }
-  if base is ' '..='~' {
-    return if @is_bold { bold_widths[base - ' '] } else { regular_widths[base - ' '] }
+  if grapheme.size == 1 and @ascii_width(grapheme[0]) is some(width) { return width }
+
+  chars = unicode.nfc(grapheme).char_list()
+  if chars.any(may_be_emoji) { return 125 }
+  for (letters, width) in wide_letters {
+    if letters.contains("{chars[0]}") { return width }
   }
 
-  if unicode.display_width(grapheme) > 1 {
+  if @ascii_width(unicode.nfd(grapheme)[0]) is some(width) {
+    width
+  } else if unicode.display_width(grapheme) > 1 {
     125
-  } else if grapheme.char_list().all(unicode.is_lower) {
+  } else if chars.all(unicode.is_lower) {
     72
   } else {
     100
