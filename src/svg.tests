@@ -1,4 +1,5 @@
 import ./map_rules
+import ./picture
 import ./samples { Link, Move, Name, Sample }
 
 fn map_of(text: Str) -> Text {
@@ -54,6 +55,15 @@ test "every connection is drawn once, with the model's status" (
     title = link.name().replace(">", "&gt;")
     expect map.count("class='wire {stance} {statuses[link.name()]}'><title>{title}: ") == 1
   }
+}
+
+test "an unresolved bracket is dashed" {
+  page =
+    picture.read(map_of("proposal p: P\npoint a: A\nsupports p with b\npoint b: B\nsupports b"))
+  joint = page.all_of("wire").first_where(each => not each.all_of("bracket").is_empty())
+    else panic("the map has no bracket")
+  expect joint.has_class("unresolved")
+  expect page.style_of(joint, joint.only("bracket"), "stroke-dasharray") == "8 4"
 }
 
 fn check_map(sample: Sample) { map_rules.check(sample, map_of(sample.text())) }
