@@ -248,6 +248,31 @@ fn check_arrows(sample: Sample, statuses: Map<Text, Text>, map: Element, cards: 
   check_clearance(arrows, symbols, cards.values())
 }
 
+fn status_of(wire: Element) -> Text {
+  ["standing", "answered", "unresolved"].first_where(status => wire.has_class(status))
+    else panic("a line has no status")
+}
+
+fn dashes(page: Element, wire: Element, part: Str) -> Text? {
+  page.style_of(wire, wire.only(part), "stroke-dasharray")
+}
+
+// Every part of a connection has the dashes that the legend gives its status, and no other status
+// has those. A support and a challenge never share a color.
+fn check_looks(page: Element, map: Element) {
+  keys = page.only("legend").all_of("wire").map(key => (status_of(key), dashes(page, key, "line")))
+  var is_support_by_color = Map<Text, Bool>()
+  for wire in map.all_of("wire") {
+    color = page.style_of(map, wire, "color") else panic("a line has no color")
+    is_support = wire.has_class("supports")
+    expect is_support_by_color.get_or_insert(color, is_support) == is_support
+    for part in ["line", "bracket"].filter(class => not wire.all_of(class).is_empty()) {
+      drawn = dashes(page, wire, part)
+      expect Set.of(keys.filter(key => key.1 == drawn).map(key => key.0)).keys() == [status_of(wire)]
+    }
+  }
+}
+
 // A card shows its note, and a line has its own as a tooltip.
 fn check_notes(sample: Sample, statuses: Map<Text, Text>, map: Element) {
   for card in map.all_of("card") {
@@ -272,5 +297,6 @@ pub fn check(sample: Sample, source: Str) {
   check_lanes(map, cards)
   check_proposals(sample, cards)
   check_arrows(sample, statuses, map, cards)
+  check_looks(page, map)
   check_notes(sample, statuses, map)
 }
