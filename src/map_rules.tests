@@ -150,12 +150,18 @@ fn Arrow.ahead(self, distance: F64) -> Place {
   }
 }
 
-// It starts from each of its sources and no other card, and a bracket's legs meet at its line.
+// It starts from each of its sources and no other card, and a bracket's legs all set out from its
+// line.
 fn Arrow.check_start(self, cards: Map<Text, Area>) {
-  starts: List<Place> = if @legs.is_empty() { [@line[0]] } else { @legs.map(leg => leg[0]) }
+  starts: List<Place> = if @legs.is_empty() {
+    [@line[0]]
+  } else {
+    @legs.map(leg => leg[leg.size - 1])
+  }
+
   expect starts.size == @link.sources.size and @legs.size != 1
   expect @link.sources.all(name => starts.any(start => is_on_edge(start, cards[name])))
-  expect @legs.all(leg => leg.last() == @line[0])
+  expect @legs.all(leg => leg[0] == @line[0])
 }
 
 // The tip is a triangle or a diamond, and the line ends inside it, straight behind its point. If
@@ -268,7 +274,8 @@ fn check_looks(page: Element, map: Element) {
     expect is_support_by_color.get_or_insert(color, is_support) == is_support
     for part in ["line", "bracket"].filter(class => not wire.all_of(class).is_empty()) {
       drawn = dashes(page, wire, part)
-      expect Set.of(keys.filter(key => key.1 == drawn).map(key => key.0)).keys() == [status_of(wire)]
+      expect Set.of(keys.filter(key => key.1 == drawn).map(key => key.0)).keys()
+        == [status_of(wire)]
     }
   }
 }

@@ -33,8 +33,9 @@ text { font-family: Helvetica, Arial, "Liberation Sans", sans-serif; fill: #1f29
 .bracket { stroke-width: 4 }
 .casing { stroke: #f1efe9; stroke-width: 7 }
 .legend .casing { display: none }
-.unresolved .line { stroke-dasharray: 8 4 }
-.answered .line { stroke-dasharray: 0.1 5; stroke-linecap: round; stroke-width: 2.6 }
+.unresolved .line, .unresolved .bracket { stroke-dasharray: 8 4 }
+.answered .line, .answered .bracket { stroke-dasharray: 0.1 5; stroke-linecap: round; stroke-width: 2.6 }
+.answered .bracket { stroke-width: 3.6 }
 .tip, .joint { fill: currentColor }
 .plus { stroke: #fff }
 .ring { fill: none; stroke: currentColor; stroke-width: 2 }

@@ -51,7 +51,9 @@ pub fn draw_lines(wire: Wire, look: Look, description: Str) -> Html {
   if wire.branches.size == 1 {
     path = wire.branches[0] + wire.stem[1..]
   } else {
-    bracket = draw_line("bracket", wire.branches.map(branch => rounded_path(branch)).join(""))
+    // The legs are drawn from where they meet, so that their dashes are in step where they overlap.
+    legs = wire.branches.map(branch => rounded_path(branch.reversed()))
+    bracket = draw_line("bracket", legs.join(""))
   }
 
   last = path.size - 1
