@@ -47,6 +47,11 @@ test "a circle leaves open all that rests on it" {
   ]
 }
 
+test "a point that doubts its own connection is named once" {
+  expect notes("proposal p: P\npoint a: A\nsupports p\nchallenges a -> p\nchallenges a")
+    .has("a -> p: waits on a")
+}
+
 test "a note names only a few of many answers" {
   objections = ["a", "b", "c", "d"].map(name => "point {name}: T\nchallenges p\n").join("")
   expect notes("proposal p: P\n{objections}") == ["p: answered by a, b and 2 others"]
