@@ -57,6 +57,16 @@ test "a note names only a few of many answers" {
   expect notes("proposal p: P\n{objections}") == ["p: answered by a, b and 2 others"]
 }
 
+// This doesn't ask the model, which could share a slip in the notes.
+test "no note names anything twice" (moves: List<Move>, seed: u32) {
+  for line in notes(Sample.of([], moves).text()) + notes(Sample.deep(seed).text()) {
+    // Two words, such as "waits on", come before the names.
+    note = line.cut_text(": ").1 else panic("a line has a note")
+    names = note.words().list()[2..].join(" ").cut_text(" and ").0.split_text(", ").list()
+    expect Set.of(names).size == names.size
+  }
+}
+
 test "matches the model, in any order of posting" (
   proposals: List<Name>,
   moves: List<Move>,
