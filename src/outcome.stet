@@ -188,7 +188,10 @@ pub fn Outcome.connection_note(self, debate: Debate, id: Size) -> Text? {
     :standing => none
     :answered if not sources.is_empty() => "falls with {list_briefly(sources)}"
     :answered => "answered by {list_briefly(@names_with(debate, connection.objections, :standing))}"
-    :unresolved =>
-      "waits on {list_briefly(sources + @names_with(debate, connection.objections, :unresolved))}"
+    :unresolved => {
+      // One of its own sources may be challenging it.
+      open = Set.of(sources + @names_with(debate, connection.objections, :unresolved))
+      "waits on {list_briefly(open.keys())}"
+    }
   }
 }

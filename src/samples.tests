@@ -232,7 +232,7 @@ pub fn Sample.expected_note(self, statuses: Map<Text, Text>, name: Str) -> Text?
   for link in replies.filter(each => statuses[each.name()] == "unresolved") {
     if link.is_support and not holding.is_empty() { continue }
     is_source_open = link.sources.any(source => statuses[source] == "unresolved")
-    blamed.push(if is_source_open { link.sources.join(" + ") } else { link.name() })
+    blamed.push_unique(if is_source_open { link.sources.join(" + ") } else { link.name() })
   }
 
   "waits on {briefly(blamed)}"
