@@ -86,6 +86,7 @@ test "each mistake is reported with its line" {
   expect mistake_in("proposal a: ").starts_with("1: expected 'proposal NAME: TEXT'")
   expect mistake_in("point a b: T").starts_with("1: 'a b' isn't a name")
   expect mistake_in("point with: T") == "1: 'with' can't be a name"
+  expect mistake_in("point With: T") == "1: 'with' can't be a name"
   expect mistake_in("supports a") == "1: 'supports' has to come below a point"
   expect mistake_in("point a: T\nsuports b").ends_with("but found 'suports'")
   expect mistake_in("point a: T\nsupports") == "2: a name is missing"
