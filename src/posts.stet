@@ -35,7 +35,7 @@ fn is_name_char(c: Char) -> Bool {
 fn read_name(line: Int, text: Str) -> Text {
   name = text.trim()
   if name.is_empty() { fail Mistake { line, message: "a name is missing" } }
-  if name == "with" { fail Mistake { line, message: "'with' can't be a name" } }
+  if unicode.name_key(name) == "with" { fail Mistake { line, message: "'with' can't be a name" } }
   if not name.char_list().all(is_name_char) {
     fail Mistake {
       line,
