@@ -1,7 +1,17 @@
 # Notes
 
 ## Open questions about the spec
-None.
+1. May a line cross another objection's diamond? It can with as few as six points. The ring is right,
+   but two red lines then look joined. Keeping them apart needs wider columns, and so wider maps.
+2. May a bracket pass over cards that aren't in it? It does when a member is shared by two proposals
+   or is in several brackets. The alternative is to name its members on it.
+3. Should Hebrew and Arabic be set from the right? Each line is set from the left, so a full stop or
+   a Latin word can land at the wrong end.
+4. Should a line that supports or challenges be refused just below a comment? It belongs to the last
+   point above, so commenting out only a post's first line gives its objections to another point.
+5. Should a point that supports three or more proposals pull them all together? It pulls only two,
+   so another can end up far away. Counting every pair would rearrange existing maps.
+6. Should `-o` refuse to replace a different debate? It only protects the one that's being drawn.
 
 ## Rules that must always hold
 1. An objection counts against a point only while the objection itself stands.
@@ -21,7 +31,7 @@ None.
 - When a joint reason falls, the bracket fails, and its partners keep their own status.
 - Proposals don't rule each other out unless one challenges another, so several can stand at once.
 - Proposals that share the most points become neighbors, and ties in the layout go by name. A point
-  that supports several proposals counts as shared by those alone.
+  that supports several proposals counts as shared by just the first and last of those by name.
 - Any line break ends a line: LF, CR, CR LF, a vertical tab, a form feed, U+0085, U+2028 or U+2029.
 - Names match whatever their case. They hold letters, digits, `-` and `_`, and `with` isn't one.
 - A connection that's stated twice, as by both of two joint reasons, counts once.

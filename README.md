@@ -9,8 +9,8 @@ get a bracket, and an objection to a connection ends on that connection's line.
     tmp/argmap examples/showcase.debate --text        # lists the statuses instead
 
 It reads standard input if there's no file, and prints if there's no `-o`. It exits with 1 for a
-mistake in the debate, with 2 for a wrong option or input that it can't read, and with 3 if it can't
-write the output.
+mistake in the debate, with 2 for a wrong option, input that it can't read or an output that would
+replace the debate, and with 3 if it can't write the output.
 
 ## Writing a debate
 
@@ -79,11 +79,15 @@ printed. These are only tested:
   - Proposals share the top row, and a shared reason lies between those that it supports.
   - Each line or bracket starts at its sources, and no two lines merge.
   - Each tip points at its card, or at a ring that's on the challenged line and no other.
-- That a saved map replaces the old file whole or not at all, and never replaces the debate.
+  - Each line and bracket has its status's dashes, and no support has the color of a challenge.
+- That a saved map replaces the old file whole or not at all, and never replaces a file that has one
+  of the debate's posts.
 - That the rest of the program finishes, and how fast. It's run on debates of 3,000 points in eight
   awkward shapes.
 
 Outside the step that works out the statuses, any index or sum that the compiler can't prove safe is
-checked at run time. No test checks the colors and dashes, or measures text in a real font.
+checked at run time. No test checks the colors of the cards.
 
-Text is wrapped by Helvetica's widths, which Arial shares. Other scripts get a roomy estimate.
+Text is wrapped by Helvetica's widths, which Arial and Liberation Sans share. A test checks that
+there's room for emoji, and for that last font's Latin, Greek and Cyrillic letters. Other scripts get
+an estimate, so their text may run past the edge of a card.
