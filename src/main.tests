@@ -112,6 +112,52 @@ test "an objection counts when it follows a soft line break" with scenarios {
   })
 }
 
+test "an objection below a commented-out post is refused" with scenarios {
+  input = """
+    proposal move: Move
+    proposal stay: Stay
+    point near: We're near the station.
+      supports stay
+    # point damp: The warehouse is damp.
+      challenges move
+    """
+  with_tool(() => {
+    expect run_command("--text", input: input)
+      == refusal(1, "line 6: 'challenges' has no point, since its post is commented out on line 5")
+  })
+}
+
+test "a remark, or a post that's wholly commented out, changes nothing" with scenarios {
+  input = """
+    proposal move: Move
+    proposal stay: Stay
+    point near: We're near the station.
+    # Timed on foot: four minutes.
+      supports stay
+    # point damp: The warehouse is damp.
+    #   challenges move
+    point rent: The warehouse costs less.
+      supports move
+    """
+  listed = """
+    Proposals
+    standing    move
+    standing    stay
+
+    Points
+    standing    near
+    standing    rent
+
+    Connections
+    standing    near -> stay
+    standing    rent -> move
+
+    """
+  with_tool(() => {
+    expect run_command("--text", input: input) == CommandResult { stdout: listed }
+  })
+}
+
 test "saves what it would have printed" with scenarios {
   with_tool(() => {
     expect run_command("in -o old") == CommandResult {}
