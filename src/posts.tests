@@ -76,6 +76,39 @@ test "a mistake has the same line number with any line break" {
   expect mistake_in(concat(["point a: A{end}{end}", [255]])) == "3: the line isn't UTF-8"
 }
 
+const comment_marks: List<Text> = ["#", "# ", "  ##\t", "# #\u{a0}# "]
+
+test "commenting out a post's first line never gives its connections to another" (seed: u32) {
+  text = Sample.deep(seed).worded(seed).reposted(seed)
+  all = read(text).posts
+  var rng = random.new(seed)
+  for post in all {
+    var lines = text.lines().map(line => "{line}")
+    lines[post.line - 1].insert(0, comment_marks[rng.below(comment_marks.size)])
+
+    // Each of its connections is refused in turn, until that's commented out too.
+    for relation in post.relations {
+      expect mistake_in(lines.join("\n"))
+        == "{relation.line}: '{relation.stance.name}' has no point, since its post is commented out on line {post.line}"
+      lines[relation.line - 1].insert(0, "#")
+    }
+
+    expect read(lines.join("\n")).posts == all.filter(other => other != post)
+  }
+}
+
+test "only the next post ends one that's commented out" {
+  between = each("", "# A remark.", "# supports a", "title: T")
+  expect mistake_in("point a: A\n# point b: B\n{between}\nsupports a")
+    == "4: 'supports' has no point, since its post is commented out on line 2"
+}
+
+test "a comment that only begins like a post changes nothing" {
+  remark =
+    each("", "point", "point b:", "point of order: no", "Point b: B", "see point b: B", "title: T")
+  expect read("point a: A\n# {remark}\nsupports a") == read("point a: A\n\nsupports a")
+}
+
 test "a name can be in any script" {
   name = each("café", "cafe\u{301}", "家賃", "किराया", "plan-b_2")
   expect read("point {name}: Text").posts[0].name == name
