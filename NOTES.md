@@ -1,17 +1,7 @@
 # Notes
 
 ## Open questions about the spec
-1. May a line cross another objection's diamond? It can with as few as six points. The ring is right,
-   but two red lines then look joined. Keeping them apart needs wider columns, and so wider maps.
-2. May a bracket pass over cards that aren't in it? It does when a member is shared by two proposals
-   or is in several brackets. The alternative is to name its members on it.
-3. Should Hebrew and Arabic be set from the right? Each line is set from the left, so a full stop or
-   a Latin word can land at the wrong end.
-4. Should a line that supports or challenges be refused just below a comment? It belongs to the last
-   point above, so commenting out only a post's first line gives its objections to another point.
-5. Should a point that supports three or more proposals pull them all together? It pulls only two,
-   so another can end up far away. Counting every pair would rearrange existing maps.
-6. Should `-o` refuse to replace a different debate? It only protects the one that's being drawn.
+None.
 
 ## Rules that must always hold
 1. An objection counts against a point only while the objection itself stands.
@@ -25,6 +15,7 @@
    of those wholly to its left and another wholly to its right. That holds whatever they're named,
    and whatever else it supports or challenges.
 9. The same posts in any order give the same map, byte for byte.
+10. Commenting out a post's first line never gives its connections to another point.
 
 ## Other rules that a user would notice
 - A point that was given reasons is answered once all of them fail.

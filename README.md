@@ -32,6 +32,10 @@ Each point takes one line: `proposal` or `point`, a one-word name, `by` and an a
 a colon, and its text. The lines below it say what it bears on. Posts can come in any order, and a
 line that begins with `#` is a comment.
 
+A comment that reads as a post's first line, once its leading `#`s and spaces are dropped, ends the
+post above. Until the next post, a `supports` or `challenges` line is then refused, so comment those
+out too. Other comments change nothing.
+
 | Below a point | It means |
 |-|-|
 | `supports x` | It's a reason for x. |

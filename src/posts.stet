@@ -79,18 +79,43 @@ fn read_post(line: Int, kind: Str, rest: Str) -> Post {
   Post { line, is_proposal: kind == "proposal", name: read_name(line, name), author, text }
 }
 
-// The words of `text` are separated by single spaces.
-fn Thread.add_line(edit self, line: Int, text: Str) {
+type Reader {
+  thread: Thread = Thread {},
+  // Where the latest post begins, if that line is commented out.
+  commented_out: Int? = none,
+}
+
+fn is_first_line_of_post(written: Str) -> Bool {
+  var reader = Reader {}
+  reader.add_line(1, written) catch _ { return false }
+  not reader.thread.posts.is_empty()
+}
+
+fn Reader.add_line(edit self, line: Int, written: Str) {
+  text = unicode.words(written).join(" ")
+  if text.is_empty() { return }
+
   (keyword, after) = text.cut(' ')
   rest = after else ""
-  if keyword == "title:" {
-    if @title is not none { fail Mistake { line, message: "there's already a title" } }
+  if text.starts_with("#") {
+    (_, comment) = unicode.split_prefix_where(text, c => c is '#' | ' ')
+    if is_first_line_of_post(comment) { @commented_out = line }
+  } else if keyword == "title:" {
+    if @thread.title is not none { fail Mistake { line, message: "there's already a title" } }
     if rest.is_empty() { fail Mistake { line, message: "the title is empty" } }
-    @title = rest
+    @thread.title = rest
   } else if keyword is "proposal" | "point" {
-    @posts.push(read_post(line, keyword, rest))
+    @thread.posts.push(read_post(line, keyword, rest))
+    @commented_out = none
   } else if Stance.from_name(keyword) is some(stance) {
-    edit post = @posts.last()
+    if @commented_out is some(start) {
+      fail Mistake {
+        line,
+        message: "'{keyword}' has no point, since its post is commented out on line {start}",
+      }
+    }
+
+    edit post = @thread.posts.last()
       else fail Mistake { line, message: "'{keyword}' has to come below a point" }
     post.relations.push(read_relation(line, stance, rest))
   } else {
@@ -111,15 +136,14 @@ fn with_plain_breaks(input: [u8]) -> List<u8> {
 }
 
 pub fn read(input: [u8]) -> Thread {
-  var thread = Thread {}, line = 0
+  var reader = Reader {}, line = 0
   for bytes in with_plain_breaks(input).split('\n') {
     line += 1
     written = bytes.utf8() else fail Mistake { line, message: "the line isn't UTF-8" }
-    text = unicode.words(written).join(" ")
-    if not text.is_empty() and not text.starts_with("#") { thread.add_line(line, text) }
+    reader.add_line(line, written)
   }
 
-  thread
+  reader.thread
 }
 
 // Returns the posts in a file that may have mistakes, or not be a debate at all. It reads each line
