@@ -264,6 +264,17 @@ test "a run that's refused leaves every file alone" with scenarios {
   })
 }
 
+test "saving doesn't replace another debate" with scenarios {
+  with_tool(() => {
+    write_file("type.debate", "proposal custom: Commission a typeface\n")
+    write_file("move.debate", "proposal move: Move to the warehouse\n")
+    expect run_command("type.debate -o move.debate")
+      == refusal(2, "the output would overwrite the debate")
+    expect run_command("move.debate --text")
+      == CommandResult { stdout: "Proposals\nstanding    move\n" }
+  })
+}
+
 // How the posts in a file can reach the program.
 type Route = named | piped | reordered | with_more_posts | mistake_left_out
 
