@@ -1,7 +1,8 @@
 // These tests run the real main on a simulated machine.
 import tasks
 import server/scenarios {
-  CommandResult, check_all_or_nothing, read_file, run_command, start_command, write_file,
+  CommandResult, check_all_or_nothing, read_file, read_file_bytes, run_command, start_command,
+  write_file,
 }
 import ./map_rules
 import ./samples { Move, Name, Sample }
@@ -303,6 +304,58 @@ test "an earlier map or list is replaced, even if its title looks like a post" w
     for options in ["", "", " --text", " --text", ""] {
       expect run_command("-o old{options}", input: input) == CommandResult {}
     }
+  })
+}
+
+test "a file with any one post is never replaced, whatever else it holds" (
+  seed: u32,
+  junk: List<u8>,
+) with scenarios {
+  post = Sample.deep(seed).worded(seed).posts()[1][0]
+  files: List<List<u8>> = [
+    concat([post]),
+    concat([junk, "\n\t{post}\r\n", junk]),
+    concat(["oops\u{2028}\u{feff}{post}\nsupports nobody\n"]),
+    // This ends in an é that was saved as Latin-1.
+    concat([post, [0xe9]]),
+    concat(["<svg>\n{post}\n</svg>\n"]),
+    // These are nearly lists, with the post where a title would be or further down.
+    concat(["{post}\n\n"]),
+    concat(["{post}\n\nProposals\n"]),
+    concat(["{post}\n\nPoints\nstanding room only\n"]),
+    concat(["{post}\n\nLater\nstanding    a\n"]),
+    concat(["{post}\nsupports a\n\nProposals\nstanding    a\n"]),
+    concat(["{post}\n\nProposals\nstanding    a\nsupports a\n"]),
+    concat(["{post}\n\n{lease_report}"]),
+    concat(["{lease_report}{post}\n"]),
+  ]
+
+  with_tool(() => {
+    for written in files {
+      write_file("team", written)
+      expect run_command("in -o team") == refusal(2, "the output would overwrite the debate")
+      expect read_file_bytes("team") == written
+    }
+  })
+}
+
+test "any saved map or list is replaced, even if its title is one of its posts" (seed: u32)
+    with scenarios {
+  untitled = Sample.deep(seed)
+  input = Sample { ..untitled, title: untitled.posts()[0][0] }.text()
+  with_tool(() => {
+    for options in ["", " --text", " --text"] {
+      expect run_command("-o old{options}", input: input) == CommandResult {}
+    }
+  })
+}
+
+test "a file with no post is replaced" with scenarios {
+  written = each("", "title: T\n", "# point a: A\n", "point of order: no\n", "supports a\n")
+  with_tool(() => {
+    write_file("notes", written)
+    expect run_command("in --text -o notes") == CommandResult {}
+    expect read_file("notes") == lease_report
   })
 }
 
