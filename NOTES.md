@@ -16,6 +16,7 @@ None.
    and whatever else it supports or challenges.
 9. The same posts in any order give the same map, byte for byte.
 10. Commenting out a post's first line never gives its connections to another point.
+11. Saving never destroys a debate.
 
 ## Other rules that a user would notice
 - A point that was given reasons is answered once all of them fail.
@@ -36,5 +37,6 @@ None.
 - A bracket's members are the cards that its legs touch. In a tangle, it may pass over others.
 - A ring marks the line that an objection challenges. In a tangle, another line may cross the diamond
   beside it, but never the ring.
-- A saved map replaces the old file whole or not at all. It never replaces a file that has one of the
-  debate's posts, with the same name and text, or a file that can't be read to check that.
+- A saved map or list replaces the old file whole or not at all. It never replaces a file with a line
+  that reads as a post's first line, even one that isn't all UTF-8, or a file that can't be read to
+  check that. A comment isn't such a line, and nor is the title of a file that has just a list's form.

@@ -10,7 +10,7 @@ get a bracket, and an objection to a connection ends on that connection's line.
 
 It reads standard input if there's no file, and prints if there's no `-o`. It exits with 1 for a
 mistake in the debate, with 2 for a wrong option, input that it can't read or an output that would
-replace the debate, and with 3 if it can't write the output.
+replace a debate, and with 3 if it can't write the output.
 
 ## Writing a debate
 
@@ -84,8 +84,8 @@ printed. These are only tested:
   - Each line or bracket starts at its sources, and no two lines merge.
   - Each tip points at its card, or at a ring that's on the challenged line and no other.
   - Each line and bracket has its status's dashes, and no support has the color of a challenge.
-- That a saved map replaces the old file whole or not at all, and never replaces a file that has one
-  of the debate's posts.
+- That a saved map replaces the old file whole or not at all, and never replaces a debate, even one
+  with mistakes.
 - That the rest of the program finishes, and how fast. It's run on debates of 3,000 points in eight
   awkward shapes.
 

@@ -21,15 +21,17 @@ Options is cli.Cli { file as "FILE", out as "-o --out" }
 data Failure { exit_code: u8, message: Text }
 
 // This goes by what the file holds, since a pipe doesn't say which files it was filled from.
-fn has_a_post_of(read: Debate, file: Path) -> Bool {
+fn holds_a_debate(file: Path) -> Bool {
   stat = io.stat(file) else return false
   if stat.kind != :file { return false }
-  posted = Set.of(read.points.map(point => (point.name, point.text)))
-  posts.find_in(io.read(file)).any(post => posted.has((post.name, post.text)))
+  contents = io.read(file)
+
+  // Of all that the program saves, only a list's title can read as a post.
+  posts.has_any(contents) and not report.is_titled_list(contents)
 }
 
-fn write_output(read: Debate, out: Path?, output: Str) {
-  if out is some(file) and has_a_post_of(read, file) {
+fn write_output(out: Path?, output: Str) {
+  if out is some(file) and holds_a_debate(file) {
     fail Failure { exit_code: 2, message: "the output would overwrite the debate" }
   }
 
@@ -51,7 +53,7 @@ fn run(options: Options) {
 
   outcome = Outcome.of(read)
   output = if options.text { report.write(read, outcome) } else { svg.draw(read, outcome) }
-  write_output(read, options.out?.path(), output) catch io.Error(e) {
+  write_output(options.out?.path(), output) catch io.Error(e) {
     fail Failure { exit_code: 3, message: "couldn't write the output: {e}" }
   }
 }

@@ -325,6 +325,7 @@ test "a file with any one post is never replaced, whatever else it holds" (
     concat(["{post}\n\nPoints\nstanding room only\n"]),
     concat(["{post}\n\nLater\nstanding    a\n"]),
     concat(["{post}\nsupports a\n\nProposals\nstanding    a\n"]),
+    concat(["title: T\u{2028}{post}\n\nProposals\nstanding    a\n"]),
     concat(["{post}\n\nProposals\nstanding    a\nsupports a\n"]),
     concat(["{post}\n\n{lease_report}"]),
     concat(["{lease_report}{post}\n"]),

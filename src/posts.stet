@@ -146,14 +146,10 @@ pub fn read(input: [u8]) -> Thread {
   reader.thread
 }
 
-// Returns the posts in a file that may have mistakes, or not be a debate at all. It reads each line
-// alone, so they have only what's on their first lines.
-pub fn find_in(input: [u8]) -> List<Post> {
-  var found = List<Post>()
-  for line in with_plain_breaks(input).split('\n') {
-    thread = read(line) catch _ { continue }
-    found.append(thread.posts)
-  }
-
-  found
+// Whether any line reads as a post's first line. The input may have mistakes, even bytes that
+// aren't UTF-8, or not be a debate at all.
+pub fn has_any(input: [u8]) -> Bool {
+  with_plain_breaks(input)
+    .split('\n')
+    .any(line => is_first_line_of_post(line.utf8_lossy().trim_prefix("\u{feff}")))
 }
