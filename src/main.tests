@@ -159,6 +159,25 @@ test "a remark, or a post that's wholly commented out, changes nothing" with sce
   })
 }
 
+test "files that each began with a byte-order mark can be joined" with scenarios {
+  input =
+    "\u{feff}proposal move: Move\n\u{feff}point damp: The warehouse is damp.\n  challenges move\n"
+  listed = """
+    Proposals
+    answered    move: answered by damp
+
+    Points
+    standing    damp
+
+    Connections
+    standing    damp -> move
+
+    """
+  with_tool(() => {
+    expect run_command("--text", input: input) == CommandResult { stdout: listed }
+  })
+}
+
 test "saves what it would have printed" with scenarios {
   with_tool(() => {
     expect run_command("in -o old") == CommandResult {}
