@@ -71,12 +71,24 @@ test "any line breaks and spaces give the same posts, on the same lines" (seed: 
   expect read(varied) == read(plain)
 }
 
+// Two come together where one of the joined files was empty.
+test "byte-order marks at the start of any lines change nothing" (seed: u32) {
+  plain = "# A remark.\n\n{Sample.deep(seed).worded(seed).text()}"
+  var rng = random.new(seed), joined = ""
+  for line in plain.lines() {
+    joined.add("{"\u{feff}".repeat(rng.below(3))}{line} {line_ends[rng.below(line_ends.size)]}")
+  }
+
+  expect read(joined) == read(plain)
+}
+
 test "a mistake has the same line number with any line break" {
   end = line_ends[each(0..line_ends.size)]
   expect mistake_in(concat(["point a: A{end}{end}", [255]])) == "3: the line isn't UTF-8"
 }
 
-const comment_marks: List<Text> = ["#", "# ", "  ##\t", "# #\u{a0}# "]
+// A line that's commented out may have begun with a byte-order mark.
+const comment_marks: List<Text> = ["#", "# ", "  ##\t", "# #\u{a0}# ", "\u{feff}# ", "# \u{feff}"]
 
 test "commenting out a post's first line never gives its connections to another" (seed: u32) {
   text = Sample.deep(seed).worded(seed).reposted(seed)
