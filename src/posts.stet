@@ -79,6 +79,9 @@ fn read_post(line: Int, kind: Str, rest: Str) -> Post {
   Post { line, is_proposal: kind == "proposal", name: read_name(line, name), author, text }
 }
 
+// A file may begin with this, and so may any line once files are joined.
+const byte_order_mark: Char = '\u{feff}'
+
 type Reader {
   thread: Thread = Thread {},
   // Where the latest post begins, if that line is commented out.
@@ -92,13 +95,14 @@ fn is_first_line_of_post(written: Str) -> Bool {
 }
 
 fn Reader.add_line(edit self, line: Int, written: Str) {
-  text = unicode.words(written).join(" ")
+  (_, unmarked) = unicode.split_prefix_where(written, c => c == byte_order_mark)
+  text = unicode.words(unmarked).join(" ")
   if text.is_empty() { return }
 
   (keyword, after) = text.cut(' ')
   rest = after else ""
   if text.starts_with("#") {
-    (_, comment) = unicode.split_prefix_where(text, c => c is '#' | ' ')
+    (_, comment) = unicode.split_prefix_where(text, c => c is '#' | ' ' or c == byte_order_mark)
     if is_first_line_of_post(comment) { @commented_out = line }
   } else if keyword == "title:" {
     if @thread.title is not none { fail Mistake { line, message: "there's already a title" } }
@@ -130,7 +134,7 @@ fn Reader.add_line(edit self, line: Int, written: Str) {
 const line_breaks: List<Text> = ["\r\n", "\r", "\u{b}", "\u{c}", "\u{85}", "\u{2028}", "\u{2029}"]
 
 fn with_plain_breaks(input: [u8]) -> List<u8> {
-  var plain = copy (input.strip_prefix("\u{feff}") else input)
+  var plain = copy input
   for line_break in line_breaks { plain = plain.replace(line_break, "\n") }
   plain
 }
@@ -149,7 +153,5 @@ pub fn read(input: [u8]) -> Thread {
 // Whether any line reads as a post's first line. The input may have mistakes, even bytes that
 // aren't UTF-8, or not be a debate at all.
 pub fn has_any(input: [u8]) -> Bool {
-  with_plain_breaks(input)
-    .split('\n')
-    .any(line => is_first_line_of_post(line.utf8_lossy().trim_prefix("\u{feff}")))
+  with_plain_breaks(input).split('\n').any(line => is_first_line_of_post(line.utf8_lossy()))
 }
