@@ -265,6 +265,14 @@ test "a shared reason is between its proposals when it challenges two others" wi
   })
 }
 
+test "the three proposals that share a reason sit together" with scenarios {
+  proposals = "proposal a: A\nproposal b: B\nproposal c: C\nproposal d: D\nproposal e: E\n"
+  with_tool(() => {
+    map = saved_map(proposals + "point x: X\n  supports a\n  supports d\n  supports e\n")
+    expect are_left_to_right(map, ["a", "e", "x", "d", "b", "c"])
+  })
+}
+
 test "an objection to two proposals is between them" with scenarios {
   deadline = "point deadline: Signs are due in May.\nchallenges custom\nchallenges open"
   with_tool(() => {
