@@ -80,9 +80,26 @@ fn check_lanes(map: Element, cards: Map<Text, Area>) {
   }
 }
 
+// `shared` has the proposals that each shared reason supports. Whatever proposal lies among those
+// that are linked, directly or through each other, is one of them.
+fn check_linked(proposals: [Text], shared: [Set<Text>], cards: Map<Text, Area>) {
+  for start in shared {
+    var linked = copy start
+    for _ in shared {
+      for more in shared {
+        if linked.has_any(more) { linked.add_all(more) }
+      }
+    }
+
+    extent = Area.around(linked.map(name => cards[name].center()))
+    expect Set.of(proposals.filter(name => cards[name].overlaps(extent))) == linked
+  }
+}
+
 fn check_proposals(sample: Sample, cards: Map<Text, Area>) {
   first = sample.proposals.first() else return
   top_row = cards[first]
+  var shared = List<Set<Text>>()
   for name, card in cards {
     if sample.proposals.has(name) {
       expect card.top == top_row.top and card.bottom == top_row.bottom
@@ -100,8 +117,11 @@ fn check_proposals(sample: Sample, cards: Map<Text, Area>) {
     if supported.size > 1 {
       expect supported.any(proposal => cards[proposal].right < card.left)
       expect supported.any(proposal => card.right < cards[proposal].left)
+      shared.push(supported)
     }
   }
+
+  check_linked(sample.proposals, shared, cards)
 }
 
 fn stretches(stroke: [Place]) -> List<Area> {

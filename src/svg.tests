@@ -1,3 +1,4 @@
+import random
 import ./map_rules
 import ./picture
 import ./samples { Link, Move, Name, Sample }
@@ -78,6 +79,22 @@ test "the map of any small debate keeps the rules" (
 
 test "the map of a deep debate keeps the rules" (seed: u32) {
   check_map(Sample.deep(seed).worded(seed))
+}
+
+// Objections outnumber reasons here, so they pull harder on the proposals.
+test "the map of points that each bear on several proposals keeps the rules" (seed: u32) {
+  proposals = List<Text>.filled_by(8, at => "p{at}")
+  points = List<Text>.filled_by(6, at => "x{at}")
+  var rng = random.new(seed), links = List<Link>()
+  for point in points {
+    is_reason = rng.below(3) == 0
+    for target in proposals.filter(_ => rng.below(3) == 0) {
+      sources: List<Text> = if rng.below(5) == 0 { [point, "y"] } else { [point] }
+      links.push(Link { sources, is_support: is_reason != (rng.below(8) == 0), target })
+    }
+  }
+
+  check_map(Sample { names: proposals + points + ["y"], proposals, links })
 }
 
 // In the first, a line crosses an objection's tip. In the second, an objection turns inside its
