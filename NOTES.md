@@ -17,13 +17,17 @@ None.
 9. The same posts in any order give the same map, byte for byte.
 10. Commenting out a post's first line never gives its connections to another point.
 11. Saving never destroys a debate.
+12. No proposal comes between two that share a reason, unless shared reasons link it to them. A shared
+    reason (rule 8) links all the proposals that it directly supports, and those that are linked,
+    directly or through each other, sit together.
 
 ## Other rules that a user would notice
 - A point that was given reasons is answered once all of them fail.
 - When a joint reason falls, the bracket fails, and its partners keep their own status.
 - Proposals don't rule each other out unless one challenges another, so several can stand at once.
-- Proposals that share the most points become neighbors, and ties in the layout go by name. A point
-  that supports several proposals counts as shared by just the first and last of those by name.
+- As far as rule 12 allows, proposals that share the most points become neighbors, and ties in the
+  layout go by name. In that count, a point that supports several proposals is shared by just the
+  first and last of those by name.
 - Any line break ends a line: LF, CR, CR LF, a vertical tab, a form feed, U+0085, U+2028 or U+2029.
 - Byte-order marks are ignored at the start of any line, and among a comment's leading `#`s.
 - Names match whatever their case. They hold letters, digits, `-` and `_`, and `with` isn't one.

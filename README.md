@@ -81,6 +81,7 @@ printed. These are only tested:
 - The picture. The SVG of each generated debate is read back and checked (src/map_rules.tests):
   - Each point has one card, which is on the page, holds all its text and is covered by nothing.
   - Proposals share the top row, and a shared reason lies between those that it supports.
+  - Proposals that shared reasons link sit together, with no other among them.
   - Each line or bracket starts at its sources, and no two lines merge.
   - Each tip points at its card, or at a ring that's on the challenged line and no other.
   - Each line and bracket has its status's dashes, and no support has the color of a challenge.

@@ -1,20 +1,80 @@
 import graph
 
-// Puts the numbers below `count` in a row, keeping pairs next to each other where it can. A pair
-// counts once for each time that it's listed, and the pairs that count most are served first.
-pub fn line_up(count: Size, pairs: [(Size, Size)]) -> List<Size> {
+// Numbers that have to stay together. So far they're in this many chains, and those in `exits` have
+// a neighbor in another cluster.
+data Cluster { chain_count: Int = 0, exits: List<Size> = [] }
+
+type Chains {
+  cluster_of: List<Size>,
+  clusters: List<Cluster>,
+  neighbors: List<List<Size>>,
+  // The numbers that are chained inside a cluster, and the clusters that are chained to each other.
+  inside: graph.UnionFind = graph.UnionFind.new(),
+  across: graph.UnionFind = graph.UnionFind.new(),
+}
+
+fn Chains.new(count: Size, links: [(Size, Size)]) -> Chains {
+  var linked = graph.UnionFind.new(), clusters = List.filled(count, Cluster {})
+  for (a, b) in links { _ = linked.union(a, b) }
+  cluster_of = linked.labels(count)
+  for id in cluster_of { clusters[id].chain_count += 1 }
+  Chains { cluster_of, clusters, neighbors: List.filled(count, List<Size>()) }
+}
+
+fn Chains.leads_out(edit self, item: Size) -> Bool {
+  @clusters[@cluster_of[item]].exits.any(exit => @inside.find(exit) == @inside.find(item))
+}
+
+fn Chains.can_exit_at(edit self, item: Size) -> Bool {
+  cluster = @clusters[@cluster_of[item]]
+  cluster.exits.size < 2 and (cluster.chain_count == 1 or not @leads_out(item))
+}
+
+// Makes two numbers neighbors, if that still leaves a way to keep every cluster together. So a
+// chain may only lead out of its cluster at both ends if it's the whole cluster.
+fn Chains.try_join(edit self, a: Size, b: Size) {
+  if @neighbors[a].size == 2 or @neighbors[b].size == 2 { return }
+
+  (own, other) = (@cluster_of[a], @cluster_of[b])
+  if own == other {
+    if @clusters[own].chain_count > 2 and @leads_out(a) and @leads_out(b) { return }
+    if not @inside.union(a, b) { return }
+    @clusters[own].chain_count -= 1
+  } else {
+    if not (@can_exit_at(a) and @can_exit_at(b) and @across.union(own, other)) { return }
+    @clusters[own].exits.push(a)
+    @clusters[other].exits.push(b)
+  }
+
+  @neighbors[a].push(b)
+  @neighbors[b].push(a)
+}
+
+// Makes each cluster one chain. Going downward tends to leave its lowest number at an end.
+fn Chains.close_up(edit self) {
+  var loose_ends = List.filled(@clusters.size, List<Size>())
+  for item in reverse 0..@neighbors.size {
+    edit ends = loose_ends[@cluster_of[item]]
+    for _, end in reverse ends { @try_join(item, end) }
+    ends.push(item)
+    ends.retain(end => @neighbors[end].size < 2)
+  }
+}
+
+// Puts the numbers below `count` in a row. Those that `links` joins, directly or through each
+// other, have no other among them. Within that, it keeps pairs next to each other where it can. A
+// pair counts once for each time that it's listed, and the pairs that count most are served first.
+pub fn line_up(count: Size, pairs: [(Size, Size)], links: [(Size, Size)] = []) -> List<Size> {
   var weights = Map<(Size, Size), Int>()
   for (a, b) in pairs { weights.increment((min(a, b), max(a, b))) }
 
-  var neighbors = List.filled(count, List<Size>()), chains = graph.UnionFind.new()
+  var chains = Chains(count, links)
   for entry in weights.entry_list().sorted_by(each => (-each.value, each.key)) {
-    (a, b) = entry.key
-    if neighbors[a].size < 2 and neighbors[b].size < 2 and chains.union(a, b) {
-      neighbors[a].push(b)
-      neighbors[b].push(a)
-    }
+    chains.try_join(entry.key.0, entry.key.1)
   }
 
+  chains.close_up()
+  neighbors = chains.neighbors
   var row = Set<Size>()
   for end in 0..count {
     if neighbors[end].size == 2 { continue }
@@ -31,6 +91,7 @@ expect line_up(3, []) == [0, 1, 2]
 expect line_up(3, [(2, 0)]) == [0, 2, 1]
 expect line_up(3, [(0, 1), (0, 2), (1, 2), (2, 1)]) == [0, 1, 2]
 expect line_up(4, [(0, 1), (0, 2), (0, 3), (0, 3)]) == [1, 0, 3, 2]
+expect line_up(5, [(0, 2), (2, 4)], links: [(0, 1), (1, 2)]) == [1, 0, 2, 4, 3]
 
 test "each number appears once" (pairs: List<(u8, u8)>) {
   row = line_up(5, pairs.map(((a, b)) => (Size(a % 5), Size(b % 5))))

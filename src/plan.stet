@@ -86,16 +86,24 @@ fn find_reaches(proposals: [Size], subjects: [Subjects], groups: [List<Int>]) ->
   reaches
 }
 
-// Puts the proposals that share the most points next to each other.
+// Keeps together the proposals that shared reasons link. Within that, it puts those that share the
+// most points next to each other.
 fn order_proposals(debate: Debate, subjects: [Subjects], groups: [List<Int>]) -> List<Size> {
-  var by_name = List<Size>()
+  var places = Map<Size, Size>()
   for id, point in debate.points {
-    if point.is_proposal { by_name.push(id) }
+    if point.is_proposal { places[id] = places.size }
   }
 
+  var links = List<(Size, Size)>()
+  for each in subjects {
+    supported = each.supported.filter_map(id => places.get(id))
+    for place in supported { links.push((supported[0], place)) }
+  }
+
+  by_name = places.keys()
   pairs = find_reaches(by_name, subjects, groups)
     .filter_map(reach => reach.map(each => (each.first, each.last)))
-  line_up(by_name.size, pairs).map(place => by_name[place])
+  line_up(by_name.size, pairs, links).map(place => by_name[place])
 }
 
 // Returns a lane's kind, after a number that sorts the lanes from left to right.
