@@ -123,6 +123,9 @@ pub fn Element.only(self, class: Str) -> Element {
   found[0]
 }
 
+// The lines of a paragraph, joined again.
+pub fn Element.words(self) -> Text { @children.map(line => line.text).join(" ") }
+
 fn Element.places(self) -> List<Place> {
   @strokes.flat_map(stroke => stroke) + @children.flat_map(child => child.places())
 }

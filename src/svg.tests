@@ -3,6 +3,30 @@ import ./map_rules
 import ./picture
 import ./samples { Link, Move, Name, Sample }
 
+const museum = """
+  proposal custom: Commission a typeface
+  proposal open: Modify an open family
+  point distinct: The museum wants to look like nobody else.
+    supports custom
+    supports open with modify
+  point modify: The licence lets us redraw glyphs.
+  point budget: The client has 40k for type.
+    supports custom with quote
+    supports open
+  point quote: The foundry quoted 35k.
+  point owned: The museum keeps the files.
+    supports custom
+    supports open with hosting
+  point hosting: It can host the fonts itself.
+  point latin: That quote covers Latin only.
+    challenges quote
+  point maintain: A modified font is ours to maintain.
+    challenges open
+    challenges upstream
+  point upstream: Upstream will merge our changes.
+    challenges maintain
+  """
+
 fn map_of(text: Str) -> Text {
   read = debate.read(text)
   draw(read, Outcome.of(read))
@@ -65,6 +89,40 @@ test "an unresolved bracket is dashed" {
     else panic("the map has no bracket")
   expect joint.has_class("unresolved")
   expect page.style_of(joint, joint.only("bracket"), "stroke-dasharray") == "8 4"
+}
+
+test "a bracket that passes over other cards shows who is in it" {
+  page = picture.read(map_of(museum))
+  cards = page.all_of("card")
+  named = cards.flat_map(
+    card => card.all_of("membership")
+      .map(paragraph => "{card.only("muted").words()}: {paragraph.words()}")
+  )
+  expect named == [
+    "budget: supports custom with quote",
+    "distinct: supports open with modify",
+    "hosting: supports open with owned",
+    "modify: supports open with distinct",
+    "owned: supports open with hosting",
+    "quote: supports custom with budget",
+  ]
+
+  studs = page.all_of("stud").map(stud => stud.area().grown(1.0))
+  marked = cards.filter(card => studs.any(stud => stud.overlaps(card.area())))
+  expect marked.map(card => card.only("muted").words())
+    == ["budget", "distinct", "hosting", "modify", "owned", "quote"]
+}
+
+test "a card names a bracket's points in name order, and shortens a long list" {
+  points = ["b", "C", "d", "e", "x"].map(name => "point {name}: T\n").join("")
+  brackets = """
+    point a: T
+      supports x with e + d + c + b
+      challenges e + d + c + b + a -> x with d + c + b
+    """
+  card = picture.read(map_of(points + brackets)).all_of("card")[0]
+  expect card.all_of("membership").map(paragraph => paragraph.words())
+    == ["supports x with b + C and 2 others", "challenges a + b and 3 others -> x with b + C + d"]
 }
 
 fn check_map(sample: Sample) { map_rules.check(sample, map_of(sample.text())) }
