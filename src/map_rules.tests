@@ -28,6 +28,8 @@ fn check_card(sample: Sample, name: Str, status: Str, card: Element) {
   expect letters(card.only("words")) == sample.text_of(name).replace(" ", "")
   expect letters(card.only("muted")) == byline.replace(" ", "")
   expect card.all_of("note").is_empty() == (status == "standing")
+  expect card.all_of("membership").map(letters).sorted()
+    == sample.expected_memberships(name).map(text => text.replace(" ", "")).sorted()
 
   (paper, band) = (card.only("paper"), card.only("band"))
   frame = paper.area()
@@ -194,17 +196,32 @@ fn Arrow.check_tip(self) {
   expect not Area.around(@line.last_items(2)).encloses(Area.around([@ahead(-6.0)]))
 }
 
+// Returns the marks of this class that have the connection's color.
+fn marks_like(marks: [Element], link: Link, status: Str, class: Str) -> List<Element> {
+  marks
+    .filter(group => group.has_class(link.verb()) and group.has_class(status))
+    .flat_map(group => group.all_of(class))
+}
+
 // Returns where the connection's ring or plus is. It has to be centered on this place.
 fn find_mark(marks: [Element], link: Link, status: Str, class: Str, place: Place) -> Area {
-  found = marks
-    .filter(group => group.has_class(link.verb()) and group.has_class(status))
-    .flat_map(group => group.all_of(class).map(mark => mark.area()))
+  found = marks_like(marks, link, status, class)
+    .map(mark => mark.area())
     .filter(area => area.center() == place)
   expect found.size == 1
   found[0]
 }
 
-// A tip, a ring or a plus, and the connections whose lines may touch it.
+// Returns where the stud on the end of this leg is. It has to be much wider than the leg.
+fn find_stud(studs: [Element], leg: [Place]) -> Area {
+  end = Area.around(leg.last_items(1))
+  base = Area { ..end, left: end.left - 5.0, right: end.right + 5.0 }
+  found = studs.map(stud => stud.area()).filter(area => area.encloses(base))
+  expect found.size == 1 and found[0].bottom - found[0].top >= 8.0
+  found[0]
+}
+
+// A tip, a ring, a plus or a stud, and the connections whose lines may touch it.
 data Symbol { area: Area, owners: List<Text>, is_before_ring: Bool = false }
 
 // An objection crosses each upright line on the way to its ring, and may do so with its tip.
@@ -241,6 +258,7 @@ fn check_arrows(sample: Sample, statuses: Map<Text, Text>, map: Element, cards: 
   expect marks.all(mark => wires.all(wire => wire.order < mark.order))
 
   arrows = sample.links.map(link => Arrow.of(link, statuses[link.name()], wires))
+  expect map.all_of("stud").size == arrows.sum(arrow => arrow.legs.size)
   var symbols = List<Symbol>()
   for arrow in arrows {
     (link, name) = (arrow.link, arrow.link.name())
@@ -256,6 +274,8 @@ fn check_arrows(sample: Sample, statuses: Map<Text, Text>, map: Element, cards: 
       joint = find_mark(marks, link, statuses[name], "joint", arrow.line[0])
       expect joint.encloses(find_mark(marks, link, statuses[name], "plus", arrow.line[0]))
       symbols.push(Symbol { area: joint, owners: [name] })
+      studs = marks_like(marks, link, statuses[name], "stud")
+      for leg in arrow.legs { symbols.push(Symbol { area: find_stud(studs, leg), owners: [name] }) }
     }
 
     if arrows.first_where(other => other.link.name() == link.target) is some(target) {
@@ -300,6 +320,12 @@ fn check_looks(page: Element, map: Element) {
   }
 }
 
+fn check_legend_studs(legend: Element) {
+  (legs, studs) = (legend.only("bracket").strokes, legend.all_of("stud"))
+  expect studs.size == legs.size
+  for leg in legs { _ = find_stud(studs, leg) }
+}
+
 // A card shows its note, and a line has its own as a tooltip.
 fn check_notes(sample: Sample, statuses: Map<Text, Text>, map: Element) {
   for card in map.all_of("card") {
@@ -325,5 +351,6 @@ pub fn check(sample: Sample, source: Str) {
   check_proposals(sample, cards)
   check_arrows(sample, statuses, map, cards)
   check_looks(page, map)
+  check_legend_studs(page.only("legend"))
   check_notes(sample, statuses, map)
 }
