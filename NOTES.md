@@ -39,7 +39,8 @@ None.
 - A point that rule 8 doesn't place, and that bears on several proposals, goes between them, even an
   objection. Points that lead to no proposal go at the right.
 - The points of a circle share a row, apart from proposals, and their lines loop below the cards.
-- A bracket's members are the cards that its legs touch. In a tangle, it may pass over others.
+- On a card, a bracket's names go in name order. More than three partners, or more than three names
+  in one part of its target, become the first two and a count, as in `b + c and 2 others`.
 - A ring marks the line that an objection challenges. In a tangle, another line may cross the diamond
   beside it, but never the ring.
 - A saved map or list replaces the old file whole or not at all. It never replaces a file with a line

@@ -54,6 +54,11 @@ out too. Other comments change nothing.
 
 A card says why it doesn't stand, and so does a line if you hover over it.
 
+## Reading the map
+
+A bracket may pass over cards that aren't in it. A square stud marks where each of its legs meets a
+member, and that card names the bracket in small print, as in `supports move with lease`.
+
 ## What's proved, and what's tested
 
 Proved of joining the posts, whenever they're accepted (src/debate.stet):
@@ -83,6 +88,7 @@ printed. These are only tested:
   - Proposals share the top row, and a shared reason lies between those that it supports.
   - Proposals that shared reasons link sit together, with no other among them.
   - Each line or bracket starts at its sources, and no two lines merge.
+  - Each leg has a stud and nothing else does, and each card names just the brackets that it's in.
   - Each tip points at its card, or at a ring that's on the challenged line and no other.
   - Each line and bracket has its status's dashes, and no support has the color of a challenge.
 - That a saved map replaces the old file whole or not at all, and never replaces a debate, even one

@@ -1,4 +1,5 @@
-// Draws one point as a card: its status, its words, who said it, and why it doesn't stand.
+// Draws one point as a card: its status, its words, who said it, its brackets and why it doesn't
+// stand.
 import markup
 import ./debate { Point }
 import ./layout { Frame }
@@ -30,7 +31,7 @@ pub fn Paragraph.draw(self, x: Int, top: Int) -> Html {
   "<text class='{@class}' font-size='{@font.size}'>{lines}</text>"
 }
 
-pub data Card { point: read Point, status: Status, note: Text? }
+pub data Card { point: read Point, status: Status, memberships: [Text], note: Text? }
 
 // The first is the point's own words.
 fn Card.paragraphs(self, width: Int) -> List<Paragraph> {
@@ -41,6 +42,10 @@ fn Card.paragraphs(self, width: Int) -> List<Paragraph> {
     Paragraph("words", font, @point.text, inner),
     Paragraph("muted", small, byline, inner),
   ]
+  for membership in @memberships {
+    paragraphs.push(Paragraph("membership", small, membership, inner))
+  }
+
   if @note is some(note) {
     paragraphs.push(Paragraph("note", Font { ..small, is_bold: true }, note, inner))
   }

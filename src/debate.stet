@@ -77,7 +77,7 @@ pub type Debate {
   }
 
 // The groups of points in `a + b -> c -> d`, which identify a connection however it was written.
-type Chain = List<List<Size>>
+pub type Chain = List<List<Size>>
 
 data Stated { chain: Chain, stance: Stance, line: Int }
 
@@ -374,8 +374,7 @@ pub fn Debate.new(thread: Thread) -> Debate {
 
 pub fn read(input: [u8]) -> Debate { Debate.new(posts.read(input)) }
 
-// Returns a connection's name as a post would write it, such as `rent + lease -> move`.
-pub fn Debate.connection_name(self, id: Size) -> Text {
+pub fn Debate.chain_of(self, id: Size) -> Chain {
   var chain: Chain = [], target = Target.connection(id)
   while target is :connection(next) {
     chain.push(@connections[next].sources)
@@ -383,5 +382,8 @@ pub fn Debate.connection_name(self, id: Size) -> Text {
   }
 
   chain.push([@connections[id].subject])
-  @spell(chain)
+  chain
 }
+
+// Returns a connection's name as a post would write it, such as `rent + lease -> move`.
+pub fn Debate.connection_name(self, id: Size) -> Text { @spell(@chain_of(id)) }

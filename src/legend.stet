@@ -35,8 +35,8 @@ fn line_entry(label: Str, look: Look) -> Entry {
 
 fn bracket_entry(label: Str) -> Entry {
   bracket = Wire {
-    branches: [path([(2, 30), (2, 19), (22, 19)]), path([(42, 30), (42, 19), (22, 19)])],
-    stem: path([(22, 19), (22, -2)]),
+    branches: [path([(5, 36), (5, 15), (22, 15)]), path([(39, 36), (39, 15), (22, 15)])],
+    stem: path([(22, 15), (22, -6)]),
   }
 
   Entry {

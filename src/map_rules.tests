@@ -275,7 +275,9 @@ fn check_arrows(sample: Sample, statuses: Map<Text, Text>, map: Element, cards: 
       expect joint.encloses(find_mark(marks, link, statuses[name], "plus", arrow.line[0]))
       symbols.push(Symbol { area: joint, owners: [name] })
       studs = marks_like(marks, link, statuses[name], "stud")
-      for leg in arrow.legs { symbols.push(Symbol { area: find_stud(studs, leg), owners: [name] }) }
+      for leg in arrow.legs {
+        symbols.push(Symbol { area: find_stud(studs, leg), owners: [name] })
+      }
     }
 
     if arrows.first_where(other => other.link.name() == link.target) is some(target) {

@@ -2,6 +2,7 @@
 part fairness, proofs/outcome
 
 import ./debate { Debate, Target, lists }
+import ./naming { list_briefly }
 import ./posts { Stance }
 import ./standing { Part, Status, has_status }
 
@@ -129,15 +130,6 @@ pub fn Outcome.of(debate: Debate) -> Outcome {
   }
 
   Outcome { points, connections }
-}
-
-// A note has to fit on a card, so it names only the first few.
-fn list_briefly(names: [Text]) -> Text {
-  if names.size <= 3 {
-    names.join(", ")
-  } else {
-    "{names[..2].join(", ")} and {names.size - 2} others"
-  }
 }
 
 // Names each of these connections that has the status. Its sources are name enough, unless they all

@@ -205,13 +205,18 @@ pub fn Sample.expected_statuses(self) -> Map<Text, Text> {
 
 // A note names up to three, and otherwise two and a count.
 fn briefly(names: [Text], between: Str = ", ") -> Text {
-  if names is [a, b, _, _, ..] { "{a}{between}{b} and {names.size - 2} others" } else { names.join(between) }
+  if names is [a, b, _, _, ..] {
+    "{a}{between}{b} and {names.size - 2} others"
+  } else {
+    names.join(between)
+  }
 }
 
 // Returns how the point's card names each bracket that it's in.
 pub fn Sample.expected_memberships(self, name: Str) -> List<Text> {
   @links.filter(link => link.sources.size > 1 and link.sources.has(name)).map(link => {
-    groups = link.target.split_text(" -> ").map(group => briefly(group.split_text(" + ").map(each => "{each}"), " + "))
+    groups = link.target.split_text(" -> ")
+      .map(group => briefly(group.split_text(" + ").map(each => "{each}"), " + "))
     partners = link.sources.filter(source => source != name).sorted()
     "{link.verb()} {groups.join(" -> ")} with {briefly(partners, " + ")}"
   })

@@ -1,7 +1,7 @@
 <style>
 text { font-family: Helvetica, Arial, "Liberation Sans", sans-serif; fill: #1f2933 }
 .bold { font-weight: bold }
-.muted { fill: #5f6b76 }
+.muted, .membership { fill: #5f6b76 }
 .page { fill: #fcfbf8 }
 .lane { fill: #f1efe9 }
 .lane.shared { fill: #e6edf6 }
@@ -36,7 +36,7 @@ text { font-family: Helvetica, Arial, "Liberation Sans", sans-serif; fill: #1f29
 .unresolved .line, .unresolved .bracket { stroke-dasharray: 8 4 }
 .answered .line, .answered .bracket { stroke-dasharray: 0.1 5; stroke-linecap: round; stroke-width: 2.6 }
 .answered .bracket { stroke-width: 3.6 }
-.tip, .joint { fill: currentColor }
+.tip, .joint, .stud { fill: currentColor }
 .plus { stroke: #fff }
 .ring { fill: none; stroke: currentColor; stroke-width: 2 }
 </style>

@@ -5,6 +5,7 @@ import ./debate { Debate }
 import ./layout { Lane, Layout }
 import ./legend { Legend }
 import ./lettering { Font }
+import ./naming
 import ./outcome { Outcome }
 import ./standing { Status }
 import ./wire { Look }
@@ -50,9 +51,11 @@ fn draw_wires(debate: Debate, outcome: Outcome, layout: Layout) -> Html {
 }
 
 pub fn draw(debate: Debate, outcome: Outcome) -> Text {
+  memberships = naming.memberships(debate)
   cards = List.filled_by(debate.points.size, id => Card {
     point: debate.points[id],
     status: outcome.points[id],
+    memberships: memberships[id],
     note: outcome.point_note(debate, id),
   })
 

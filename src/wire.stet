@@ -7,6 +7,7 @@ import ./standing { Status }
 const corner_radius = 7
 const arrow_length = 10
 const ring_radius = 5
+const stud_size = 10
 
 pub data Look { stance: Stance, status: Status, ends_on_line: Bool = false }
 
@@ -63,8 +64,15 @@ pub fn draw_lines(wire: Wire, look: Look, description: Str) -> Html {
   "<g class='wire {look.stance.name} {look.status.name}'><title>{description}</title>{draw_line("line", rounded_path(path))}{bracket}{head}</g>\n"
 }
 
-// Draws the plus on a bracket, and the ring where an objection meets a line. These go on top of all
-// the lines.
+// A square that stands on the edge of the card where a bracket's leg begins. No plain line has one.
+fn draw_stud(leg: [Vertex]) -> Html {
+  half = stud_size / 2
+  Vertex { x, y } = step_toward(leg[0], leg[1], half)
+  "<rect class='stud' x='{x - half}' y='{y - half}' width='{stud_size}' height='{stud_size}'/>"
+}
+
+// Draws the plus and the studs on a bracket, and the ring where an objection meets a line. These go
+// on top of all the lines.
 pub fn draw_marks(wire: Wire, look: Look) -> Html {
   var marks = List<Html>()
   if wire.branches.size > 1 {
@@ -72,6 +80,7 @@ pub fn draw_marks(wire: Wire, look: Look) -> Html {
     marks.push(
       "<circle class='joint' cx='{x}' cy='{y}' r='8'/><path class='plus' d='M{x - 4} {y}h8m-4-4v8'/>"
     )
+    marks.append(wire.branches.map(leg => draw_stud(leg)))
   }
 
   if look.ends_on_line {
