@@ -126,6 +126,8 @@ pub fn Element.only(self, class: Str) -> Element {
 // The lines of a paragraph, joined again.
 pub fn Element.words(self) -> Text { @children.map(line => line.text).join(" ") }
 
+pub fn Element.is_set_from_right(self) -> Bool { @attributes.get("direction") == "rtl" }
+
 fn Element.places(self) -> List<Place> {
   @strokes.flat_map(stroke => stroke) + @children.flat_map(child => child.places())
 }

@@ -125,6 +125,23 @@ test "a card names a bracket's points in name order, and shortens a long list" {
     == ["supports x with b + C and 2 others", "challenges a + b and 3 others -> x with b + C + d"]
 }
 
+test "a title or a text that begins in Arabic or Hebrew is set from the right" {
+  page = picture.read(map_of("""
+    title: هل ننتقل؟
+    proposal move by نور: ننتقل إلى Figma هذا العام.
+    point rent: השכירות זולה יותר.
+      supports move
+    point sign: The sign says مخزن, a store.
+      supports move
+    """))
+  parts = page.children + page.all_of("card").flat_map(card => card.children)
+  [title, move, rent] =
+    parts.filter(part => part.is_set_from_right()) else panic("expected three from the right")
+  expect title.words() == "هل ننتقل؟"
+  expect move.words() == "ننتقل إلى Figma هذا العام."
+  expect rent.words() == "השכירות זולה יותר."
+}
+
 fn check_map(sample: Sample) { map_rules.check(sample, map_of(sample.text())) }
 
 test "the map of any small debate keeps the rules" (
