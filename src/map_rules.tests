@@ -3,8 +3,17 @@
 import ./picture { Area, Element, Place }
 import ./samples { Link, Sample }
 
+// Every line starts at this distance from the same side of the frame.
+fn check_direction(paragraph: Element, is_from_right: Bool, frame: Area, inset: F64) {
+  expect paragraph.is_set_from_right() == is_from_right
+  for line in paragraph.children {
+    area = line.area()
+    expect inset == if is_from_right { frame.right - area.right } else { area.left - frame.left }
+  }
+}
+
 // The headings, the map and the legend come one below another, and are all in view.
-fn check_page(page: Element) {
+fn check_page(sample: Sample, page: Element) {
   paper = page.only("page")
   view = paper.area()
   expect page.attributes["viewBox"] == "{view.left} {view.top} {view.right} {view.bottom}"
@@ -14,6 +23,8 @@ fn check_page(page: Element) {
   parts = page.children.filter(child => child.tag is "text" | "g")
   expect parts.size == 4 and paper.order < parts[0].order
   for at in 1..parts.size { expect parts[at - 1].area().bottom < parts[at].area().top }
+  check_direction(parts[0], samples.expects_right_to_left(sample.title else ""), view, 38.0)
+  check_direction(parts[1], false, view, 38.0)
 }
 
 // Wrapping may drop a space or break a word, so this leaves the spaces out.
@@ -36,6 +47,11 @@ fn check_card(sample: Sample, name: Str, status: Str, card: Element) {
   expect card.area() == frame and card.only("outline").area() == frame and paper.order < band.order
   for part in [card.only("icon"), card.only("status")] {
     expect band.area().encloses(part.area()) and band.order < part.order
+  }
+
+  is_from_right = samples.expects_right_to_left(sample.text_of(name))
+  for part in card.children {
+    check_direction(part, is_from_right and part.has_class("words"), frame, 12.0)
   }
 
   // Each line of text is clear of the edges, and of what's above it.
@@ -344,7 +360,7 @@ fn check_notes(sample: Sample, statuses: Map<Text, Text>, map: Element) {
 
 pub fn check(sample: Sample, source: Str) {
   page = picture.read(source)
-  check_page(page)
+  check_page(sample, page)
 
   map = page.children.first_where(child => child.tag == "g") else panic("the page has no map")
   statuses = sample.expected_statuses()

@@ -145,7 +145,12 @@ fn Element.text_corners(self, style: Element) -> List<Place> {
   }
 
   width = F64(font.width(@text)) + style.number("letter-spacing") * F64(@text.char_count())
-  x = @number("x") - if style.attributes.get("text-anchor") == "middle" { width / 2.0 } else { 0.0 }
+  x = @number("x") - match style.attributes.get("text-anchor") {
+    none => if style.is_set_from_right() { width } else { 0.0 }
+    some("middle") => width / 2.0
+    some(other) => panic("unknown anchor: {other}")
+  }
+
   [Place { x, y: @number("y") - size }, Place { x: x + width, y: @number("y") + size / 4.0 }]
 }
 

@@ -96,10 +96,24 @@ pub fn Sample.deep(seed: u32) -> Sample {
   Sample { names, proposals: names.first_items(rng.below(5)), links }
 }
 
-const vocabulary: List<Text> = [
+const right_to_left_words: List<Text> = [
+  "ننتقل",  // Arabic
+  "«ـمخزن»",  // This begins with a tatweel, the letter that stretches a word.
+  "זולה.",  // Hebrew
+]
+
+// The last is an Arabic digit and question mark.
+const letterless_words: List<Text> = ["2027", "🙂", "\u{663}\u{61f}"]
+
+const vocabulary: List<Text> = right_to_left_words + letterless_words + [
   "a", "ill", "the", "warehouse", "café", "R&D", "<b>", "家賃が安い", "аренда",
   "WWWWWWWWWWWWWWWWWWWW",
 ]
+
+pub fn expects_right_to_left(text: Str) -> Bool {
+  text.words().first_where(word => not letterless_words.has(word)) is some(first)
+    and right_to_left_words.has(first)
+}
 
 fn sentence(edit rng: random.Rng, most_words: Int) -> Text {
   var words = List<Text>()
