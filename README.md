@@ -59,6 +59,9 @@ A card says why it doesn't stand, and so does a line if you hover over it.
 A bracket may pass over cards that aren't in it. A square stud marks where each of its legs meets a
 member, and that card names the bracket in small print, as in `supports move with lease`.
 
+The first letter of the title or of a point's text decides which side it's set from. If that letter
+is Arabic or Hebrew, all its lines are set from the right. Everything else is set from the left.
+
 ## What's proved, and what's tested
 
 Proved of joining the posts, whenever they're accepted (src/debate.stet):
@@ -85,6 +88,7 @@ printed. These are only tested:
 - That the same posts in any order give the same debate, and the same map byte for byte.
 - The picture. The SVG of each generated debate is read back and checked (src/map_rules.tests):
   - Each point has one card, which is on the page, holds all its text and is covered by nothing.
+  - Each line of text starts from the side that it should.
   - Proposals share the top row, and a shared reason lies between those that it supports.
   - Proposals that shared reasons link sit together, with no other among them.
   - Each line or bracket starts at its sources, and no two lines merge.

@@ -11,24 +11,44 @@ const band_height = 22
 const paragraph_gap = 7
 const small = Font { size: 11 }
 
-pub data Paragraph { class: Text, font: Font, lines: List<Text> }
+pub data Paragraph {
+  class: Text,
+  font: Font,
+  width: Int,
+  lines: List<Text>,
+  is_from_right: Bool = false,
+}
 
 pub fn Paragraph.new(class: Str, font: Font, text: Str, width: Int) -> Paragraph {
   Paragraph {
     class: if font.is_bold { "{class} bold" } else { class },
     font,
+    width,
     lines: font.wrap(text, width),
+  }
+}
+
+// For a title or a point's own words, whose first letter decides which side they're set from.
+pub fn Paragraph.prose(class: Str, font: Font, text: Str, width: Int) -> Paragraph {
+  Paragraph {
+    ..Paragraph(class, font, text, width),
+    is_from_right: lettering.reads_from_right(text),
   }
 }
 
 pub fn Paragraph.height(self) -> Int { @lines.size * @font.line_height() }
 
-pub fn Paragraph.draw(self, x: Int, top: Int) -> Html {
+pub fn Paragraph.draw(self, left: Int, top: Int) -> Html {
+  x = if @is_from_right { left + @width } else { left }
   lines = List<Html>.filled_by(@lines.size, at => {
     "<tspan x='{x}' y='{top + @font.size + at * @font.line_height()}'>{@lines[at]}</tspan>"
   })
 
-  "<text class='{@class}' font-size='{@font.size}'>{lines}</text>"
+  if @is_from_right {
+    "<text class='{@class}' font-size='{@font.size}' direction='rtl'>{lines}</text>"
+  } else {
+    "<text class='{@class}' font-size='{@font.size}'>{lines}</text>"
+  }
 }
 
 pub data Card { point: read Point, status: Status, memberships: [Text], note: Text? }
@@ -39,7 +59,7 @@ fn Card.paragraphs(self, width: Int) -> List<Paragraph> {
   font = if @point.is_proposal { Font { size: 17, is_bold: true } } else { Font { size: 14 } }
   byline = if @point.author is some(author) { "{@point.name} · {author}" } else { @point.name }
   var paragraphs: List<Paragraph> = [
-    Paragraph("words", font, @point.text, inner),
+    Paragraph.prose("words", font, @point.text, inner),
     Paragraph("muted", small, byline, inner),
   ]
   for membership in @memberships {

@@ -92,6 +92,14 @@ pub fn Font.wrap(self, text: Str, width: Int) -> List<Text> {
   lines
 }
 
+// Unicode gives this Arabic letter no script, since others use it too.
+const tatweel: Char = '\u{640}'
+
+pub fn reads_from_right(text: Str) -> Bool {
+  first = text.chars.first_where(unicode.is_letter) else return false
+  first == tatweel or unicode.script(first) is :arabic | :hebrew
+}
+
 const ten = Font { size: 10 }
 
 expect ten.measure("Wil") == 1410 and ten.width("Wil") == 15

@@ -97,9 +97,9 @@ pub fn Sample.deep(seed: u32) -> Sample {
 }
 
 const right_to_left_words: List<Text> = [
-  "ننتقل",  // Arabic
+  "ننتقل",    // Arabic
   "«ـمخزن»",  // This begins with a tatweel, the letter that stretches a word.
-  "זולה.",  // Hebrew
+  "זולה.",    // Hebrew
 ]
 
 // The last is an Arabic digit and question mark.

@@ -73,7 +73,7 @@ pub fn draw(debate: Debate, outcome: Outcome) -> Text {
   left = margin + 14
   width = max(layout.width + 2 * margin, key.width + 2 * left)
   title = debate.title else "Argument map"
-  heading = Paragraph("heading", Font { size: 26, is_bold: true }, title, width - 2 * left)
+  heading = Paragraph.prose("heading", Font { size: 26, is_bold: true }, title, width - 2 * left)
   summary_top = margin + heading.height() + 2
   subheading = Paragraph("muted", Font { size: 14 }, summary(outcome), width - 2 * left)
   map_top = summary_top + subheading.height() + 18 + lane_top
