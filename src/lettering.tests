@@ -24,6 +24,17 @@ test "no character of the map's font is measured as narrower than it is" {
   expect too_narrow.join("") == ""
 }
 
+// These are wider than the font's size in DejaVu Sans, and this wide in bold at the end of a word.
+test "no wide Arabic letter is measured as narrower than it is" {
+  (letters, width) = each(
+    ("\u{633}\u{634}\u{69a}\u{69b}\u{69c}", 142),
+    ("\u{635}\u{636}\u{69d}\u{69e}", 137),
+    ("\u{641}\u{6a1}\u{6a2}\u{6a3}\u{6a4}\u{6a5}\u{6a6}", 120),
+    ("\u{6aa}", 128),
+  )
+  expect letters.chars.all(c => is_given_room("{c}", true, width))
+}
+
 // Noto Color Emoji draws every emoji 1.25 em wide.
 test "no emoji is measured as narrower than it is" {
   is_bold = each(false, true)
