@@ -27,6 +27,9 @@ const wide_letters: List<(Text, Int)> = [
   ("ď", 72),
   ("æǽœπψωώмфшщыюљњ", 97),
   ("ЉЊЩЮ₧", 110),
+  // Arabic's seen and sad, and then its feh and swash kaf, with their dotted forms.
+  ("\u{633}\u{634}\u{69a}\u{69b}\u{69c}\u{635}\u{636}\u{69d}\u{69e}", 142),
+  ("\u{641}\u{6a1}\u{6a2}\u{6a3}\u{6a4}\u{6a5}\u{6a6}\u{6aa}", 128),
 ]
 
 fn Font.ascii_width(self, byte: u8) -> Int? {
