@@ -2,6 +2,7 @@
 // was posted, and never looks at the program's Debate or Layout.
 import ./picture { Area, Element, Place }
 import ./samples { Link, Sample }
+import ./style_sheet { Sheet }
 
 // Every line starts at this distance from the same side of the frame.
 fn check_direction(paragraph: Element, is_from_right: Bool, frame: Area, inset: F64) {
@@ -317,21 +318,22 @@ fn status_of(wire: Element) -> Text {
     else panic("a line has no status")
 }
 
-fn dashes(page: Element, wire: Element, part: Str) -> Text? {
-  page.style_of(wire, wire.only(part), "stroke-dasharray")
+fn dashes(sheet: Sheet, wire: Element, part: Str) -> Text? {
+  sheet.style_of([wire, wire.only(part)]).get("stroke-dasharray")
 }
 
 // Every part of a connection has the dashes that the legend gives its status, and no other status
 // has those. A support and a challenge never share a color.
 fn check_looks(page: Element, map: Element) {
-  keys = page.only("legend").all_of("wire").map(key => (status_of(key), dashes(page, key, "line")))
+  sheet = Sheet.of(page)
+  keys = page.only("legend").all_of("wire").map(key => (status_of(key), dashes(sheet, key, "line")))
   var is_support_by_color = Map<Text, Bool>()
   for wire in map.all_of("wire") {
-    color = page.style_of(map, wire, "color") else panic("a line has no color")
+    color = sheet.style_of([wire]).get("color") else panic("a line has no color")
     is_support = wire.has_class("supports")
     expect is_support_by_color.get_or_insert(color, is_support) == is_support
     for part in ["line", "bracket"].filter(class => not wire.all_of(class).is_empty()) {
-      drawn = dashes(page, wire, part)
+      drawn = dashes(sheet, wire, part)
       expect Set.of(keys.filter(key => key.1 == drawn).map(key => key.0)).keys()
         == [status_of(wire)]
     }

@@ -207,36 +207,6 @@ pub fn read(source: Str) -> Element {
   open[0].0.children[0]
 }
 
-fn Element.matches(self, classes: Str) -> Bool {
-  classes.starts_with(".") and classes[1..].split('.').all(class => @has_class(class))
-}
-
-// Returns what the page's style sheet sets a property to, for a child of `group`. The selector
-// with the most classes wins, and of those the last.
-pub fn Element.style_of(self, group: Element, child: Element, property: Str) -> Text? {
-  sheet = @children.first_where(each => each.tag == "style") else panic("the page has no style")
-  var found: Text? = none, most = 0
-  for rule in sheet.text.lines() {
-    (selectors, some(body)) = rule.trim_suffix("}").cut('{') else continue
-    value = body.split(';').filter_map(each => each.trim().strip_prefix("{property}: ")).last()
-      else continue
-    for selector in selectors.split(',') {
-      applies = match selector.words().list() {
-        [own] => child.matches(own)
-        [outer, own] => group.matches(outer) and child.matches(own)
-        else => panic("unknown selector: {selector}")
-      }
-
-      if applies and selector.count(".") >= most {
-        found = value
-        most = selector.count(".")
-      }
-    }
-  }
-
-  found
-}
-
 test "follows nested moves and turns" {
   page = read(
     "<svg><g transform='translate(100 200)'><path class='a' d='M0 0l1 3h-2z' transform='translate(10 20) rotate(90)'/><circle class='b' cx='1' cy='2' r='5'/></g></svg>"

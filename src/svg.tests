@@ -2,6 +2,7 @@ import random
 import ./map_rules
 import ./picture
 import ./samples { Link, Move, Name, Sample }
+import ./style_sheet { Sheet }
 
 const museum = """
   proposal custom: Commission a typeface
@@ -88,7 +89,7 @@ test "an unresolved bracket is dashed" {
   joint = page.all_of("wire").first_where(each => not each.all_of("bracket").is_empty())
     else panic("the map has no bracket")
   expect joint.has_class("unresolved")
-  expect page.style_of(joint, joint.only("bracket"), "stroke-dasharray") == "8 4"
+  expect Sheet.of(page).style_of([joint, joint.only("bracket")])["stroke-dasharray"] == "8 4"
 }
 
 test "a bracket that passes over other cards shows who is in it" {
