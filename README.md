@@ -89,6 +89,8 @@ printed. These are only tested:
 - The picture. The SVG of each generated debate is read back and checked (src/map_rules.tests):
   - Each point has one card, which is on the page, holds all its text and is covered by nothing.
   - Each line of text starts from the side that it should.
+  - A card's words have a contrast of 4.5 to 1 or more with what's behind them, and each status has
+    its own icon and a clearly different color of band.
   - Proposals share the top row, and a shared reason lies between those that it supports.
   - Proposals that shared reasons link sit together, with no other among them.
   - Each line or bracket starts at its sources, and no two lines merge.
@@ -101,7 +103,7 @@ printed. These are only tested:
   awkward shapes.
 
 Outside the step that works out the statuses, any index or sum that the compiler can't prove safe is
-checked at run time. No test checks the colors of the cards.
+checked at run time.
 
 Text is wrapped by Helvetica's widths, which Arial and Liberation Sans share. A test checks that
 there's room for emoji, and for that last font's Latin, Greek and Cyrillic letters. Other scripts get

@@ -1,4 +1,5 @@
 import random
+import ./legibility
 import ./map_rules
 import ./picture
 import ./samples { Link, Move, Name, Sample }
@@ -141,6 +142,16 @@ test "a title or a text that begins in Arabic or Hebrew is set from the right" {
   expect title.words() == "هل ننتقل؟"
   expect move.words() == "ننتقل إلى Figma هذا العام."
   expect rent.words() == "השכירות זולה יותר."
+}
+
+test "cards of all three statuses can be read and told apart" {
+  map = map_of(museum)
+  expect Status.all.all(status => map.contains("class='card {status.name}'"))
+  legibility.check(map)
+}
+
+test "the cards of a deep debate can be read and told apart" (seed: u32) {
+  legibility.check(map_of(Sample.deep(seed).worded(seed).text()))
 }
 
 fn check_map(sample: Sample) { map_rules.check(sample, map_of(sample.text())) }
