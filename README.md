@@ -99,7 +99,7 @@ printed. These are only tested:
   - Each line and bracket has its status's dashes, and no support has the color of a challenge.
 - That a saved map replaces the old file whole or not at all, and never replaces a debate, even one
   with mistakes.
-- That the rest of the program finishes, and how fast. It's run on debates of 3,000 points in eight
+- That the rest of the program finishes, and how fast. It's run on debates of 3,000 points in eleven
   awkward shapes.
 
 Outside the step that works out the statuses, any index or sum that the compiler can't prove safe is

@@ -61,3 +61,24 @@ check(
     else f"point n{n}: R\nsupports n{n - HALF}\nsupports n{n * 7 % HALF}",
     standing=SIZE,
 )
+check(
+    "one reason for every other proposal",
+    lambda n: f"proposal n{n}: P"
+    if n
+    else "point n0: R\n" + "".join(f"supports n{other}\n" for other in range(1, SIZE, 2)),
+    standing=SIZE,
+)
+check(
+    "one point in every bracket",
+    below_proposal(lambda n: "supports n0 with n1"),
+    standing=SIZE,
+)
+reasons = " + ".join(f"n{n}" for n in range(1, HALF))
+objections = " + ".join(f"n{n}" for n in range(HALF, SIZE))
+brackets = {1: f"supports n0 with {reasons}", HALF: f"challenges {reasons} -> n0 with {objections}"}
+check(
+    "a bracket against a bracket",
+    below_proposal(lambda n: brackets.get(n, "")),
+    standing=SIZE - 1,
+    answered=1,
+)
