@@ -79,10 +79,15 @@ Proved of the statuses, for any debate once it's joined (src/outcome.stet, src/f
 - Nothing is answered unless there's an objection somewhere.
 - Working them out always finishes, and can't crash unless memory runs out.
 
-The proofs begin after the text has been read into posts, and stop before anything is drawn or
-printed. These are only tested:
+Proved of saving (src/main.stet):
+- A file is only written after it has been looked at and no debate was found in it. Telling a debate
+  from another file is only tested.
+
+The other proofs begin after the text has been read into posts, and stop before anything is drawn
+or printed. These are only tested:
 - Reading the text, which debates are accepted or refused, and that a connection which is stated
   twice appears once.
+- That commenting out a post's first line never gives its connections to another point.
 - That the map and the list show the right statuses, and the notes that say why. Generated debates
   are compared with a separate model of the rules.
 - That the same posts in any order give the same debate, and the same map byte for byte.

@@ -8,6 +8,14 @@ import ./posts { Mistake }
 import ./report
 import ./svg
 
+// Nothing is saved over a file unless the latest look at it found no debate, and there's no other
+// way to change a file.
+claim before io.save_or_print(out, _) {
+  if out is some(file) { last holds_a_debate(file) returned false }
+}
+
+claim never uses files except [files.read, io.save_or_print]
+
 // Draws a written debate as an SVG map that shows which points still stand. Reads standard input if
 // there's no FILE.
 data Options {
