@@ -32,10 +32,6 @@ Each point takes one line: `proposal` or `point`, a one-word name, `by` and an a
 a colon, and its text. The lines below it say what it bears on. Posts can come in any order, and a
 line that begins with `#` is a comment.
 
-A comment that reads as a post's first line, once its leading `#`s and spaces are dropped, ends the
-post above. Until the next post, a `supports` or `challenges` line is then refused, so comment those
-out too. Other comments change nothing.
-
 | Below a point | It means |
 |-|-|
 | `supports x` | It's a reason for x. |
@@ -43,6 +39,10 @@ out too. Other comments change nothing.
 | `supports x with a + b` | It only works together with a and b. An objection can have `with` too. |
 | `challenges a -> x` | Even if a is true, it doesn't bear on x. For a bracket, name it all: `a + b -> x`. |
 | `challenges c -> a -> x` | It disputes the connection from c to `a -> x`, and so on to any depth. |
+
+A comment that reads as a post's first line, once its leading `#`s and spaces are dropped, ends the
+post above. Until the next post, a `supports` or `challenges` line is then refused, so comment those
+out too. Other comments change nothing.
 
 ## What stands
 
@@ -91,7 +91,8 @@ or printed. These are only tested:
 - That the map and the list show the right statuses, and the notes that say why. Generated debates
   are compared with a separate model of the rules.
 - That the same posts in any order give the same debate, and the same map byte for byte.
-- The picture. The SVG of each generated debate is read back and checked (src/map_rules.tests):
+- The picture. The SVG of each generated debate is read back and checked (src/map_rules.tests,
+  src/legibility.tests):
   - Each point has one card, which is on the page, holds all its text and is covered by nothing.
   - Each line of text starts from the side that it should.
   - A card's words have a contrast of 4.5 to 1 or more with what's behind them, and each status has
