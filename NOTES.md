@@ -20,6 +20,12 @@ None.
 12. No proposal comes between two that share a reason, unless shared reasons link it to them. A shared
     reason (rule 8) links all the proposals that it directly supports, and those that are linked,
     directly or through each other, sit together.
+13. A map is never wider than `--width`, and never fits by shrinking, hiding or dropping anything.
+14. Fitting a map changes no status and breaks none of these rules. The proposals keep their order,
+    each point keeps its shaded column, and a point that was below what it bears on stays below it.
+15. A map that already fits is the same, byte for byte, as without `--width`.
+16. A debate has one least width. Every smaller width is refused with that number, and it and every
+    larger one work. It's no more than each shaded column needs for one card across and its lines.
 
 ## Other rules that a user would notice
 - A point that was given reasons is answered once all of them fail.
@@ -39,6 +45,11 @@ None.
 - A point that rule 8 doesn't place, and that bears on several proposals, goes between them, even an
   objection. Points that lead to no proposal go at the right.
 - The points of a circle share a row, apart from proposals, and their lines loop below the cards.
+  With `--width`, they may take several rows, and so may the members of a bracket.
+- A point that's level with what it bears on only because of a bracket may stay level with it when
+  the map is stacked, or go below it, but never above.
+- A width is written in digits, and has no upper limit. A bad option is reported before a mistake in
+  the debate, and that before a width that's too small.
 - On a card, a bracket's names go in name order. More than three partners, or more than three names
   in one part of its target, become the first two and a count, as in `b + c and 2 others`.
 - A ring marks the line that an objection challenges. In a tangle, another line may cross the diamond
