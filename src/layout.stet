@@ -28,6 +28,8 @@ pub data Layout {
   wires: List<Wire>,
 }
 
+pub data TooNarrow { least_width: Int }
+
 // The kinds of level stretch, in their order from the top of a gap. A head leads to the card above,
 // a hook to another line, and a foot or a bracket to the sources.
 table RunKind | height: Size {
@@ -190,7 +192,7 @@ fn find_wires(
 }
 
 // `card_height` is given a point and the width of its card. A row is as tall as its tallest card.
-pub fn Layout.of(debate: Debate, card_height: fn(Size, Int) -> Int) -> Layout {
+pub fn Layout.of(debate: Debate, most_width: Int, card_height: fn(Size, Int) -> Int) -> Layout {
   plan = Plan.of(debate)
   upright = risers.find(debate, plan)
   columns = Columns.of(debate, plan, upright)
@@ -204,6 +206,10 @@ pub fn Layout.of(debate: Debate, card_height: fn(Size, Int) -> Int) -> Layout {
   }
 
   column_count = columns.edges[plan.lanes.size] + 1
+  if column_count * column_width > most_width {
+    fail TooNarrow { least_width: column_count * column_width }
+  }
+
   runs = find_runs(debate, upright, ports)
   levels = find_levels(runs, row_heights, column_count)
   Layout {

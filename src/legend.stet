@@ -4,8 +4,10 @@ import ./layout { Vertex, Wire }
 import ./lettering { Font }
 import ./wire { Look }
 
-pub const height = 30
+const line_height = 30
 
+// This clears the sample bracket, which reaches above and below its line.
+const line_pitch = 44
 const font = Font { size: 12 }
 const spacing = 24
 
@@ -46,9 +48,10 @@ fn bracket_entry(label: Str) -> Entry {
   }
 }
 
-pub data Legend { width: Int, picture: Html }
+pub data Legend { width: Int, height: Int, picture: Html }
 
-pub fn Legend.new() -> Legend {
+// An entry that would pass `most_width` begins a new line.
+pub fn Legend.new(most_width: Int) -> Legend {
   entries = [
     line_entry("supports", Look { stance: :supports, status: :standing }),
     line_entry("challenges", Look { stance: :challenges, status: :standing }),
@@ -62,13 +65,20 @@ pub fn Legend.new() -> Legend {
     line_entry("no longer counts", Look { stance: :challenges, status: :answered }),
   ]
 
-  var parts = List<Html>(), x = 0
+  var parts = List<Html>(), x = 0, y = 0, width = 0
   for entry in entries {
+    entry_width = entry.width + 7 + font.width(entry.label)
+    if x > 0 and x + entry_width > most_width {
+      x = 0
+      y += line_pitch
+    }
+
     parts.push(
-      "<g transform='translate({x} 0)'>{entry.sample}<text class='muted' x='{entry.width + 7}' y='19' font-size='{font.size}'>{entry.label}</text></g>\n"
+      "<g transform='translate({x} {y})'>{entry.sample}<text class='muted' x='{entry.width + 7}' y='19' font-size='{font.size}'>{entry.label}</text></g>\n"
     )
-    x += entry.width + 7 + font.width(entry.label) + spacing
+    width = max(width, x + entry_width)
+    x += entry_width + spacing
   }
 
-  Legend { width: x - spacing, picture: "{parts}" }
+  Legend { width, height: y + line_height, picture: "{parts}" }
 }

@@ -3,6 +3,7 @@ import cli
 import io
 import system
 import ./debate { Debate }
+import ./layout { TooNarrow }
 import ./outcome { Outcome }
 import ./posts { Mistake }
 import ./report
@@ -16,15 +17,32 @@ claim before io.save_or_print(out, _) {
 
 claim never uses files except [files.read, io.save_or_print]
 
+type Width { pixels: Int }
+
+Width is Shown {
+  fn text(self) -> Text { "{@pixels}" }
+}
+
+Width is FromText {
+  misfit = "must be a whole number above zero"
+
+  // A number that's too large to hold is wider than any map, so it's no mistake.
+  fn read(text: Str) -> Width? {
+    pixels = try text.bytes.parse_size_clamped()
+    if pixels > 0 { Width { pixels } } else { none }
+  }
+}
+
 // Draws a written debate as an SVG map that shows which points still stand. Reads standard input if
 // there's no FILE.
 data Options {
   file: cli.FileOrDash?,
   out: cli.File?,  // save to this file, in place of printing
   text: Bool,      // list the statuses as text, in place of the map
-}
+  width: Width?,   // keep the map's page to at most this width
+} where not text or width is none, "--width is for a map, so it can't go with --text"
 
-Options is cli.Cli { file as "FILE", out as "-o --out" }
+Options is cli.Cli { file as "FILE", out as "-o --out", width as "--width PIXELS" }
 
 data Failure { exit_code: u8, message: Text }
 
@@ -46,6 +64,12 @@ fn write_output(out: Path?, output: Str) {
   io.save_or_print(out, add => add(output))
 }
 
+fn draw_map(debate: Debate, outcome: Outcome, width: Width?) -> Text {
+  svg.draw(debate, outcome, width?.pixels else Int.max_value()) catch TooNarrow(e) {
+    fail Failure { exit_code: 2, message: "this map needs a width of at least {e.least_width}" }
+  }
+}
+
 fn run(options: Options) {
   input = io.reader_or_stdin(options.file?.path()).read_all() catch e {
     fail Failure { exit_code: 2, message: "{e}" }
@@ -60,7 +84,12 @@ fn run(options: Options) {
   }
 
   outcome = Outcome.of(read)
-  output = if options.text { report.write(read, outcome) } else { svg.draw(read, outcome) }
+  output = if options.text {
+    report.write(read, outcome)
+  } else {
+    draw_map(read, outcome, options.width)
+  }
+
   write_output(options.out?.path(), output) catch io.Error(e) {
     fail Failure { exit_code: 3, message: "couldn't write the output: {e}" }
   }

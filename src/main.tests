@@ -408,3 +408,64 @@ test "a reader that goes away ends the tool with 141" with scenarios {
     expect process.wait_for_exit(1m) == 141
   })
 }
+
+fn page_width(map: Str) -> Int { first_number(text_after(map, " width='")) }
+
+test "the title, the summary and the legend wrap to a narrow page" (seed: u32) with scenarios {
+  sample = Sample { names: ["a"], proposals: [], links: [] }.worded(seed)
+  with_tool(() => {
+    for width in [308, 400, 700, 981] {
+      map = run_command("--width {width}", input: sample.text()).stdout
+      map_rules.check(sample, map)
+      expect page_width(map) <= width
+    }
+  })
+}
+
+test "a map that already fits is unchanged" with scenarios {
+  with_tool(() => {
+    map = run_command("in").stdout
+    width = each("{page_width(map)}", "5000", "9223372036854775807", "9".repeat(30))
+    expect run_command("in --width {width}") == CommandResult { stdout: map }
+  })
+}
+
+test "a width that's too small is refused, and no file is made or changed" with scenarios {
+  input =
+    ["a", "b", "c", "d", "e", "f"].map(name => "proposal {name}: {name.upper_ascii()}\n").join("")
+  with_tool(() => {
+    options = "--width {each(1, 1000, 1987)}{each("", " -o old", " -o new")}"
+    expect run_command(options, input: input)
+      == refusal(2, "this map needs a width of at least 1988")
+    expect read_file("old") == "An earlier map" and read_file("new") is none
+    expect page_width(run_command("--width 1988", input: input).stdout) == 1988
+  })
+}
+
+test "a width has to be a whole number above zero" with scenarios {
+  with_tool(() => {
+    run = run_command(
+      "in --width{each("", "=", " 0", " 000", " -900", " 900.5", " 900px", " 1e3", " 1,000", " wide")}"
+    )
+    expect run.exit_code == 2 and run.stdout == ""
+    expect run.stderr.lines()[0].contains("--width") and not run.stderr.contains("at least")
+  })
+}
+
+test "a list can't have a width" with scenarios {
+  with_tool(() => {
+    run = run_command("--width 1000 --text", input: "proposal move: Move\n")
+    expect run.exit_code == 2 and run.stdout == ""
+    expect run.stderr.lines()[0].contains("--width") and run.stderr.lines()[0].contains("--text")
+  })
+}
+
+test "whatever the width, a mistake is reported and a debate isn't replaced" with scenarios {
+  with_tool(() => {
+    input = "proposal move: Move\npoint rent: It costs less.\n  supports mvoe\n"
+    expect run_command("--width 1", input: input) == refusal(1, "line 3: no point is named 'mvoe'")
+    expect run_command("in --width 800 -o in")
+      == refusal(2, "the output would overwrite the debate")
+    expect read_file("in") == lease
+  })
+}

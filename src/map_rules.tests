@@ -340,6 +340,12 @@ fn check_looks(page: Element, map: Element) {
   }
 }
 
+fn check_legend_entries(legend: Element) {
+  entries = legend.children.map(entry => entry.area())
+  expect entries.size == 6
+  for at, entry in entries { expect not entries[..at].any(other => other.overlaps(entry)) }
+}
+
 fn check_legend_studs(legend: Element) {
   (legs, studs) = (legend.only("bracket").strokes, legend.all_of("stud"))
   expect studs.size == legs.size
@@ -371,6 +377,7 @@ pub fn check(sample: Sample, source: Str) {
   check_proposals(sample, cards)
   check_arrows(sample, statuses, map, cards)
   check_looks(page, map)
+  check_legend_entries(page.only("legend"))
   check_legend_studs(page.only("legend"))
   check_notes(sample, statuses, map)
 }

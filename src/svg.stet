@@ -2,7 +2,7 @@
 import markup
 import ./card { Card, Paragraph }
 import ./debate { Debate }
-import ./layout { Lane, Layout }
+import ./layout { Lane, Layout, TooNarrow }
 import ./legend { Legend }
 import ./lettering { Font }
 import ./naming
@@ -50,7 +50,8 @@ fn draw_wires(debate: Debate, outcome: Outcome, layout: Layout) -> Html {
   "{lines}{marks}"
 }
 
-pub fn draw(debate: Debate, outcome: Outcome) -> Text {
+// Fails with the least width of page that would do, if that's more than `most_width`.
+pub fn draw(debate: Debate, outcome: Outcome, most_width: Int = Int.max_value()) -> Text {
   memberships = naming.memberships(debate)
   cards = List.filled_by(debate.points.size, id => Card {
     point: debate.points[id],
@@ -59,7 +60,13 @@ pub fn draw(debate: Debate, outcome: Outcome) -> Text {
     note: outcome.point_note(debate, id),
   })
 
-  layout = Layout.of(debate, (id, width) => cards[id].height(width))
+  layout = Layout.of(
+    debate,
+    most_width - 2 * margin,
+    (id, width) => cards[id].height(width),
+  ) catch e {
+    fail TooNarrow { least_width: e.least_width + 2 * margin }
+  }
 
   var parts = List<Html>()
   if debate.points.any(point => point.is_proposal) {
@@ -69,8 +76,8 @@ pub fn draw(debate: Debate, outcome: Outcome) -> Text {
   parts.push(draw_wires(debate, outcome, layout))
   for id, frame in layout.cards { parts.push(cards[id].draw(frame)) }
 
-  key = Legend()
   left = margin + 14
+  key = Legend(most_width - 2 * left)
   width = max(layout.width + 2 * margin, key.width + 2 * left)
   title = debate.title else "Argument map"
   heading = Paragraph.prose("heading", Font { size: 26, is_bold: true }, title, width - 2 * left)
@@ -78,7 +85,7 @@ pub fn draw(debate: Debate, outcome: Outcome) -> Text {
   subheading = Paragraph("muted", Font { size: 14 }, summary(outcome), width - 2 * left)
   map_top = summary_top + subheading.height() + 18 + lane_top
   legend_top = map_top + layout.height + 16
-  height = legend_top + legend.height + margin
+  height = legend_top + key.height + margin
   page: Html = """
     <svg xmlns='http://www.w3.org/2000/svg' width='{width}' height='{height}' viewBox='0 0 {width} {height}'>
     <title>{title}</title>
