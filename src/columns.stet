@@ -1,6 +1,6 @@
 // Places the cards, the risers and the lanes' edges across the page, on a grid of narrow columns.
 import ./debate { Debate }
-import ./order
+import ./gutters
 import ./packing { Block, Packing, Room }
 import ./plan { Plan }
 import ./risers { Riser }
@@ -19,6 +19,8 @@ pub fn Span.middle(self) -> Int { (@first + @last).floor_div(2) }
 
 // `edges` has the column on each lane's left, and then the one on the last lane's right.
 pub data Columns { cards: List<Span>, risers: List<Int>, edges: List<Int> }
+
+pub fn Columns.count(self) -> Int { @edges[@edges.size - 1] + 1 }
 
 // The blocks are the cards, then the risers and then the edges. Even layers are rows, and odd ones
 // are gaps.
@@ -74,30 +76,24 @@ fn make_blocks(debate: Debate, plan: Plan, risers: [Riser]) -> List<Block> {
   blocks
 }
 
-// The card that a riser should be in line with, or one of them if there's a bracket.
-fn Board.anchor(self, riser: Riser) -> Size {
-  if riser.leg_of is some(source) { return source }
-  below = riser.sources_below(@debate, @plan)
-  if below.is_empty() {
-    @debate.connections[riser.connection].subject
-  } else {
-    below[below.size / 2]
-  }
-}
-
 // The blocks that need room in a row, from left to right. That leaves out the risers that keep to
 // one gap.
-fn Board.first_order(self) -> List<Size> {
-  var ranks = List.filled(@debate.points.size, 0)
-  for rank, id in order.left_to_right(@debate, @plan) { ranks[id] = rank }
-
+fn Board.first_order(self, ranks: [Int]) -> List<Size> {
+  tracks = gutters.assign(@debate, @plan, @risers, ranks)
   var keyed = List<((Int, Int, Int), Size)>()
   for id, spot in @plan.spots { keyed.push(((spot.lane, ranks[id], -1), id)) }
   for at, riser in @risers {
     if riser.top_gap == riser.foot_gap { continue }
-    anchor = @anchor(riser)
+    anchor = riser.anchor(@debate, @plan)
+    lane = @plan.spots[anchor].lane
     subject = @debate.connections[riser.connection].subject
-    keyed.push(((@plan.spots[anchor].lane, ranks[anchor], ranks[subject]), @first_riser() + at))
+    key: (Int, Int, Int) = match tracks[at] {
+      some(:left(track)) => (lane, -1, track)
+      some(:right(track)) => (lane, ranks.size, -track)
+      none => (lane, ranks[anchor], ranks[subject])
+    }
+
+    keyed.push((key, @first_riser() + at))
   }
 
   for lane in 0..=@plan.lanes.size { keyed.push(((lane, -1, -1), @first_edge() + lane)) }
@@ -162,7 +158,7 @@ fn Board.riser_wish(self, riser: Riser) -> (Int, Int) {
   }
 
   // This is one arm of a U. It keeps to the side that the other arm is on, and two such Us nest.
-  card = @span(@anchor(riser))
+  card = @span(riser.anchor(@debate, @plan))
   other = if riser.leg_of is none { connection.sources[0] } else { connection.subject }
   if @middle(other) < card.middle() {
     (card.first + 2, -riser.connection)
@@ -187,9 +183,10 @@ fn Board.place_risers(edit self, packing: Packing) {
   @positions = Packing.of(@blocks, by_column).spread(@positions)
 }
 
-pub fn Columns.of(debate: Debate, plan: Plan, risers: [Riser]) -> Columns {
+// `ranks` has each point's place in the order from left to right.
+pub fn Columns.of(debate: Debate, plan: Plan, risers: [Riser], ranks: [Int]) -> Columns {
   var board = Board { debate, plan, risers, blocks: make_blocks(debate, plan, risers) }
-  packing = Packing.of(board.blocks, board.first_order())
+  packing = Packing.of(board.blocks, board.first_order(ranks))
   board.place_cards(packing)
   board.place_risers(packing)
 

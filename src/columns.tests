@@ -1,8 +1,9 @@
+import ./order
 import ./samples { Move, Name, Sample }
 
 fn columns_of(debate: Debate) -> Columns {
   planned = Plan.of(debate)
-  Columns.of(debate, planned, risers.find(debate, planned))
+  Columns.of(debate, planned, risers.find(debate, planned), order.ranks(debate, planned))
 }
 
 test "a chain of replies is in one straight line" {

@@ -1,9 +1,9 @@
 // Lays the whole map out in pixels. Lines turn only in the gaps between rows, where each level
 // stretch has a height of its own, so no line crosses a card or runs along another.
-import ./columns { Columns }
 import ./debate { Debate }
+import ./grid { Grid }
 import ./packing { Block, Packing }
-import ./plan { LaneKind, Plan }
+import ./plan { LaneKind }
 import ./ports { Ports, column_width, column_x }
 import ./risers { Riser }
 
@@ -27,8 +27,6 @@ pub data Layout {
   cards: List<Frame>,
   wires: List<Wire>,
 }
-
-pub data TooNarrow { least_width: Int }
 
 // The kinds of level stretch, in their order from the top of a gap. A head leads to the card above,
 // a hook to another line, and a foot or a bracket to the sources.
@@ -193,9 +191,7 @@ fn find_wires(
 
 // `card_height` is given a point and the width of its card. A row is as tall as its tallest card.
 pub fn Layout.of(debate: Debate, most_width: Int, card_height: fn(Size, Int) -> Int) -> Layout {
-  plan = Plan.of(debate)
-  upright = risers.find(debate, plan)
-  columns = Columns.of(debate, plan, upright)
+  Grid { plan, risers: upright, columns } = Grid.within(debate, most_width)
   ports = Ports.of(debate, plan, upright, columns)
 
   widths = columns.cards.map(card => (card.last - card.first) * column_width)
@@ -205,11 +201,7 @@ pub fn Layout.of(debate: Debate, most_width: Int, card_height: fn(Size, Int) -> 
     row_heights[spot.row] = max(row_heights[spot.row], card_height(id, widths[id]))
   }
 
-  column_count = columns.edges[plan.lanes.size] + 1
-  if column_count * column_width > most_width {
-    fail TooNarrow { least_width: column_count * column_width }
-  }
-
+  column_count = columns.count()
   runs = find_runs(debate, upright, ports)
   levels = find_levels(runs, row_heights, column_count)
   Layout {

@@ -3,7 +3,7 @@ import cli
 import io
 import system
 import ./debate { Debate }
-import ./layout { TooNarrow }
+import ./grid { TooNarrow }
 import ./outcome { Outcome }
 import ./posts { Mistake }
 import ./report

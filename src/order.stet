@@ -111,3 +111,10 @@ pub fn left_to_right(debate: Debate, plan: Plan) -> List<Size> {
 
   order.keys().sorted_by(id => plan.spots[id].lane)
 }
+
+// Returns each point's place in that order.
+pub fn ranks(debate: Debate, plan: Plan) -> List<Int> {
+  var places = List.filled(debate.points.size, 0)
+  for rank, id in left_to_right(debate, plan) { places[id] = rank }
+  places
+}

@@ -9,12 +9,14 @@ pub type LaneKind = proposal | shared | other
 pub data Spot {
   row: Size,
   lane: Size,
-  // Points have the same group if they're joint reasons or in one circle. A group keeps to one row.
+  // Points have the same group if they're joint reasons or in one circle. A group keeps to one row,
+  // unless it's stacked.
   group: Size,
 }
 
-// `lanes` runs from left to right, and none is empty. `spots` has an entry for each point.
-pub data Plan { lanes: List<LaneKind>, spots: List<Spot> }
+// `lanes` runs from left to right, and none is empty. `spots` has an entry for each point. A
+// stacked lane is one whose cards may have been moved down to make it narrower.
+pub data Plan { lanes: List<LaneKind>, spots: List<Spot>, stacked_lanes: Set<Size> = Set() }
 
 // The leftmost and rightmost of the proposals that a point belongs with, by their places in the top
 // row.
@@ -29,9 +31,9 @@ fn widen(reach: Reach?, more: Reach?) -> Reach? {
 fn spans_several(reach: Reach?) -> Bool { reach is some(span) and span.first < span.last }
 
 // The points that a point should be below, and those of them that it supports.
-data Subjects { all: List<Size> = [], supported: List<Size> = [] }
+pub data Subjects { all: List<Size> = [], supported: List<Size> = [] }
 
-fn find_subjects(debate: Debate) -> List<Subjects> {
+pub fn find_subjects(debate: Debate) -> List<Subjects> {
   var subjects = List.filled(debate.points.size, Subjects {})
   for connection in debate.connections {
     for source in connection.sources {

@@ -13,6 +13,15 @@ pub data Riser {
   foot_gap: Size,
 }
 
+// The point that a connection's line heads for: its target, or a source of the line that it
+// challenges.
+pub fn aim(debate: Debate, connection: Size) -> Size {
+  match debate.connections[connection].target {
+    :point(id) => id
+    :connection(id) => debate.connections[id].sources[0]
+  }
+}
+
 // The stems come first, so each has its connection's number.
 pub fn find(debate: Debate, plan: Plan) -> List<Riser> {
   var stems = List<Riser>(), legs = List<Riser>()
@@ -35,6 +44,13 @@ pub fn find(debate: Debate, plan: Plan) -> List<Riser> {
 // The sources in the row just below the riser's foot.
 pub fn Riser.sources_below(self, debate: Debate, plan: Plan) -> List<Size> {
   debate.connections[@connection].sources.filter(id => plan.spots[id].row > @foot_gap)
+}
+
+// The card that the riser should be in line with, or one of them if there's a bracket.
+pub fn Riser.anchor(self, debate: Debate, plan: Plan) -> Size {
+  if @leg_of is some(source) { return source }
+  below = @sources_below(debate, plan)
+  if below.is_empty() { debate.connections[@connection].subject } else { below[below.size / 2] }
 }
 
 // The point whose card has the riser's top end, which is none if it ends on another line.

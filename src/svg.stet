@@ -2,7 +2,8 @@
 import markup
 import ./card { Card, Paragraph }
 import ./debate { Debate }
-import ./layout { Lane, Layout, TooNarrow }
+import ./grid { TooNarrow }
+import ./layout { Lane, Layout }
 import ./legend { Legend }
 import ./lettering { Font }
 import ./naming

@@ -1,4 +1,5 @@
 import random
+import ./fitting
 import ./legibility
 import ./map_rules
 import ./picture
@@ -169,7 +170,7 @@ test "the map of a deep debate keeps the rules" (seed: u32) {
 }
 
 // Objections outnumber reasons here, so they pull harder on the proposals.
-test "the map of points that each bear on several proposals keeps the rules" (seed: u32) {
+fn weighing(seed: u32) -> Sample {
   proposals = List<Text>.filled_by(8, at => "p{at}")
   points = List<Text>.filled_by(6, at => "x{at}")
   var rng = random.new(seed), links = List<Link>()
@@ -181,7 +182,11 @@ test "the map of points that each bear on several proposals keeps the rules" (se
     }
   }
 
-  check_map(Sample { names: proposals + points + ["y"], proposals, links })
+  Sample { names: proposals + points + ["y"], proposals, links }
+}
+
+test "the map of points that each bear on several proposals keeps the rules" (seed: u32) {
+  check_map(weighing(seed))
 }
 
 // In the first, a line crosses an objection's tip. In the second, an objection turns inside its
@@ -193,9 +198,7 @@ test "an objection finds its line when another is just beside it" {
 
 type Shape = fan | shared_by_all | one_bracket | one_line_disputed | nested | circle
 
-// At the larger sizes, cards have to grow to take their lines, to an odd or an even width.
-test "the map of an awkward debate keeps the rules" {
-  (shape, size) = (each(Shape.all), each(2, 3, 20, 21))
+fn awkward(shape: Shape, size: Size) -> Sample {
   names = List<Text>.filled_by(size, id => "n{id.zero_pad(2)}")
   var links = List<Link>()
   for id in 1..size {
@@ -213,7 +216,12 @@ test "the map of an awkward debate keeps the rules" {
   }
 
   proposals = if shape == :shared_by_all { names[1..] } else { names[..1] }
-  check_map(Sample { names, proposals, links }.worded(1))
+  Sample { names, proposals, links }.worded(1)
+}
+
+// At the larger sizes, cards have to grow to take their lines, to an odd or an even width.
+test "the map of an awkward debate keeps the rules" {
+  check_map(awkward(each(Shape.all), each(2, 3, 20, 21)))
 }
 
 test "the map of a single point keeps the rules" {
@@ -222,4 +230,31 @@ test "the map of a single point keeps the rules" {
     proposals: if each(true, false) { ["a"] } else { [] },
     links: [],
   })
+}
+
+test "any small debate keeps the rules when it's fitted" (
+  proposals: List<Name>,
+  moves: List<Move>,
+  seed: u32,
+) {
+  fitting.check_widths(Sample.of(proposals, moves).worded(seed), u8.wrap(seed *% 157))
+}
+
+test "a deep debate keeps the rules when it's fitted" (seed: u32) {
+  fitting.check_widths(Sample.deep(seed).worded(seed), u8.wrap(seed *% 157))
+}
+
+test "points that each bear on several proposals keep the rules when they're fitted" (seed: u32) {
+  fitting.check_widths(weighing(seed), u8.wrap(seed *% 157))
+}
+
+test "an awkward debate keeps the rules when it's fitted" {
+  fitting.check_widths(awkward(each(Shape.all), each(2, 3, 20, 21)), 60)
+}
+
+test "the same posts in any order give the same fitted map" (seed: u32, spare: u8) {
+  sample = Sample.deep(seed)
+  width = fitting.least_width(sample.text()) + 4 * Int(spare)
+  expect fitting.map_within(sample.reposted(seed), width)
+    == fitting.map_within(sample.text(), width)
 }
