@@ -47,9 +47,7 @@ fn make_blocks(debate: Debate, plan: Plan, risers: [Riser]) -> List<Block> {
   var lines_below = List.filled(debate.points.size, 0)
   for riser in risers {
     if riser.card_above(debate) is some(id) { lines_below[id] += 1 }
-    if riser.leg_of is none {
-      for id in riser.sources_below(debate, plan) { lines_above[id] += 1 }
-    }
+    for id in riser.sources_below(debate, plan) { lines_above[id] += 1 }
   }
 
   var blocks = List<Block>()
@@ -153,13 +151,13 @@ fn Board.place_cards(edit self, packing: Packing) {
 fn Board.riser_wish(self, riser: Riser) -> (Int, Int) {
   connection = @debate.connections[riser.connection]
   middles = riser.sources_below(@debate, @plan).map(id => @middle(id))
-  if riser.leg_of is none and middles.min() is some(left) and middles.max() is some(right) {
+  if middles.min() is some(left) and middles.max() is some(right) {
     return ((left + right) / 2, @middle(connection.subject))
   }
 
   // This is one arm of a U. It keeps to the side that the other arm is on, and two such Us nest.
   card = @span(riser.anchor(@debate, @plan))
-  other = if riser.leg_of is none { connection.sources[0] } else { connection.subject }
+  other = if riser.kind is :stem { connection.sources[0] } else { connection.subject }
   if @middle(other) < card.middle() {
     (card.first + 2, -riser.connection)
   } else {

@@ -70,6 +70,6 @@ pub fn assign(debate: Debate, plan: Plan, risers: [Riser], ranks: [Int]) -> List
 test "risers that don't meet share a track, and a shorter one is inside a longer" {
   spans: List<(Size, Size)> = [(0, 9), (7, 8), (5, 7), (3, 4), (1, 2)]
   upright =
-    spans.map(((top_gap, foot_gap)) => Riser { connection: 0, leg_of: none, top_gap, foot_gap })
+    spans.map(((top_gap, foot_gap)) => Riser { connection: 0, kind: :stem, top_gap, foot_gap })
   expect share_tracks(upright) == [0, 1, 2, 1, 1]
 }

@@ -46,15 +46,22 @@ fn turn(gap: Size, kind: RunKind, upper_x: Int, lower_x: Int) -> Run {
   Run { gap, kind, left: min(upper_x, lower_x), right: max(upper_x, lower_x), rank }
 }
 
-// Where a riser's line ends: at a card, or at the stem that it challenges.
+// Where a riser's line ends: at a card, or at the stem that it challenges. A spine ends in its
+// bracket, without a turn.
 fn tip_x(debate: Debate, risers: [Riser], ports: Ports, id: Size) -> Int {
   if ports.heads[id] is some(x) { return x }
+  if risers[id].kind is :spine { return ports.risers[id] }
   :connection(target) =
     debate.connections[risers[id].connection].target else panic("a line to a point has a port")
   ports.risers[target]
 }
 
-// Returns the run at the top of each riser, and then the one at the foot of each connection.
+fn bracket(gap: Size, left: Int, right: Int) -> Run {
+  Run { gap, kind: :bracket, left, right, rank: (0, left - right) }
+}
+
+// Returns the run at the top of each riser, then the one at the foot of each connection, and then
+// that of each rung.
 fn find_runs(debate: Debate, risers: [Riser], ports: Ports) -> List<Run> {
   var runs = List<Run>(), ends = copy ports.feet
   for id, riser in risers {
@@ -77,13 +84,18 @@ fn find_runs(debate: Debate, risers: [Riser], ports: Ports) -> List<Run> {
     right = sorted[sorted.size - 1]
     runs.push(
       if debate.connections[id].sources.size > 1 {
-        Run { gap, kind: :bracket, left, right, rank: (0, left - right) }
+        bracket(gap, left, right)
       } else if ports.feet[id].first() is some(x) {
         turn(gap, :foot, ports.risers[id], x)
       } else {
         Run { gap, kind: :foot, left, right, rank: (0, right - left) }
       }
     )
+  }
+
+  for rung in ports.rungs {
+    x = ports.risers[rung.spine]
+    runs.push(bracket(rung.gap, min(x, rung.feet[0]), max(x, rung.feet[rung.feet.size - 1])))
   }
 
   runs
@@ -144,6 +156,19 @@ fn find_levels(runs: [Run], row_heights: [Int], column_count: Size) -> Levels {
   }
 }
 
+// The height at which the lines from the cards below a run turn. With no run, it's their top.
+fn Levels.foot_y(self, runs: [Run], id: Size) -> Int {
+  if runs[id].left < runs[id].right { @runs[id] } else { @rows[runs[id].gap + 1] }
+}
+
+// Runs up from the top of a card, and along to where the rest of the way begins.
+fn branch(port: Vertex, rest: [Vertex]) -> List<Vertex> {
+  var path: List<Vertex> = [port, Vertex { x: port.x, y: rest[0].y }]
+  path.extend(rest)
+  path.dedup()
+  path
+}
+
 fn find_wires(
   debate: Debate,
   risers: [Riser],
@@ -154,11 +179,11 @@ fn find_wires(
 ) -> List<Wire> {
   var wires = List<Wire>()
   for id, riser in risers {
+    if riser.kind is :spine { continue }
     x = ports.risers[id]
     row_below = levels.rows[riser.foot_gap + 1]
     row_above = levels.rows[riser.top_gap] + row_heights[riser.top_gap]
-    foot = risers.size + riser.connection
-    foot_y = if runs[foot].left < runs[foot].right { levels.runs[foot] } else { row_below }
+    foot_y = levels.foot_y(runs, risers.size + riser.connection)
     meeting = Vertex { x: ports.risers[riser.connection], y: foot_y }
 
     var path: List<Vertex> = [Vertex { x, y: foot_y }]
@@ -169,20 +194,21 @@ fn find_wires(
 
     if ports.heads[id] is not none { path.push(Vertex { x: tip, y: row_above }) }
 
-    if riser.leg_of is none {
-      branches = ports.feet[id].map(port => {
-        var branch: List<Vertex> = [
-          Vertex { x: port, y: row_below },
-          Vertex { x: port, y: foot_y },
-          meeting,
-        ]
-        branch.dedup()
-        branch
-      })
-
+    if riser.kind is :stem {
+      branches = ports.feet[id].map(port => branch(Vertex { x: port, y: row_below }, [meeting]))
       wires.push(Wire { branches, stem: path })
     } else {
       wires[riser.connection].branches.push(path.reversed() + [meeting])
+    }
+  }
+
+  for at, rung in ports.rungs {
+    edit wire = wires[risers[rung.spine].connection]
+    x = ports.risers[rung.spine]
+    y = levels.foot_y(runs, risers.size + debate.connections.size + at)
+    rest = [Vertex { x, y }, Vertex { x, y: wire.stem[0].y }, wire.stem[0]]
+    for port in rung.feet {
+      wire.branches.push(branch(Vertex { x: port, y: levels.rows[rung.gap + 1] }, rest))
     }
   }
 

@@ -11,6 +11,9 @@ pub const column_width = 20
 // then runs this many pixels to the side of the upper.
 const sidestep = 8
 
+// Where a stacked bracket leaves the tops of the cards in one of its lower rows.
+pub data Rung { spine: Size, gap: Size, feet: List<Int> }
+
 // These are distances from the left, in pixels.
 pub data Ports {
   // For each riser, where it stands, and where it meets the card above, if it does.
@@ -18,6 +21,7 @@ pub data Ports {
   heads: List<Int?>,
   // For each connection, where it leaves the tops of the cards below its foot, from left to right.
   feet: List<List<Int>>,
+  rungs: List<Rung>,
 }
 
 pub fn column_x(column: Int) -> Int { column * column_width + column_width / 2 }
@@ -35,7 +39,7 @@ fn share_edge(card: Span, requests: [Request]) -> List<Request> {
   List.filled_by(count, at => Request { ..requests[at], column: granted[at] })
 }
 
-// For each card, the stems that start from its top.
+// For each card, the stems and spines that start from its top.
 fn request_feet(
   debate: Debate,
   plan: Plan,
@@ -43,22 +47,25 @@ fn request_feet(
   columns: Columns,
 ) -> List<List<Request>> {
   var requests = List.filled(debate.points.size, List<Request>())
-  for riser, stem in risers[..debate.connections.size] {
-    sources = stem.sources_below(debate, plan).sorted_by(id => columns.cards[id].first)
-    for at, id in sources {
-      // A bracket reaches around the outside of its cards.
-      card = columns.cards[id]
-      column = if sources.size == 1 {
-        columns.risers[riser]
-      } else if at == 0 {
-        card.first + 1
-      } else if at == sources.size - 1 {
-        card.last - 1
-      } else {
-        card.middle()
-      }
+  for riser, upright in risers {
+    below = upright.sources_below(debate, plan)
+      .sorted_by(id => (plan.spots[id].row, columns.cards[id].first))
+    for sources in below.chunks_by(id => plan.spots[id].row) {
+      for at, id in sources {
+        // A bracket reaches around the outside of its cards.
+        card = columns.cards[id]
+        column = if sources.size == 1 {
+          columns.risers[riser]
+        } else if at == 0 {
+          card.first + 1
+        } else if at == sources.size - 1 {
+          card.last - 1
+        } else {
+          card.middle()
+        }
 
-      requests[id].push(Request { riser, column })
+        requests[id].push(Request { riser, column })
+      }
     }
   }
 
@@ -92,19 +99,32 @@ pub fn Ports.of(debate: Debate, plan: Plan, risers: [Riser], columns: Columns) -
   }
 
   var feet = List.filled(debate.connections.size, List<Int>())
+  var rungs = Map<(Size, Size), List<Int>>()
   for id, requests in request_feet(debate, plan, risers, columns) {
     for port in share_edge(columns.cards[id], requests) {
       x = column_x(port.column)
-      feet[port.riser].push(match from_gap.get((plan.spots[id].row - 1, port.column)) {
+      gap = plan.spots[id].row - 1
+      foot = match from_gap.get((gap, port.column)) {
         some(other) if other == port.riser => riser_xs[other]
         some(other) if riser_xs[other] == x => x + sidestep
         else => x
-      })
+      }
+
+      if risers[port.riser].kind is :spine {
+        rungs.get_or_insert((port.riser, gap), []).push(foot)
+      } else {
+        feet[port.riser].push(foot)
+      }
     }
   }
 
   for edit xs in feet { xs.sort() }
-  Ports { risers: riser_xs, heads, feet }
+  Ports {
+    risers: riser_xs,
+    heads,
+    feet,
+    rungs: rungs.map((key, xs) => Rung { spine: key.0, gap: key.1, feet: xs.sorted() }),
+  }
 }
 
 test "lines share a card's edge" {

@@ -258,3 +258,9 @@ test "the same posts in any order give the same fitted map" (seed: u32, spare: u
   expect fitting.map_within(sample.reposted(seed), width)
     == fitting.map_within(sample.text(), width)
 }
+
+test "a bracket of any size stacks along one spine" {
+  sample = awkward(:one_bracket, each(3, 9, 40))
+  expect fitting.least_width(sample.text()) == 388
+  _ = fitting.check(sample, fitting.map_within(sample.text(), 388), 388)
+}
