@@ -2,7 +2,7 @@ import random
 import ./fitting
 import ./legibility
 import ./map_rules
-import ./picture
+import ./picture { Area }
 import ./samples { Link, Move, Name, Sample }
 import ./style_sheet { Sheet }
 
@@ -263,4 +263,15 @@ test "a bracket of any size stacks along one spine" {
   sample = awkward(:one_bracket, each(3, 9, 40))
   expect fitting.least_width(sample.text()) == 388
   _ = fitting.check(sample, fitting.map_within(sample.text(), 388), 388)
+}
+
+test "a stacked objection to a connection joins its line nearby" {
+  sample = awkward(:nested, 20)
+  expect fitting.least_width(sample.text()) == 388
+  map = fitting.map_within(sample.text(), 388)
+  cards = fitting.check(sample, map, 388).cards.values()
+  for wire in picture.read(map).all_of("wire") {
+    Area { top, bottom, .. } = wire.area()
+    expect cards.count(card => top < card.area.top and card.area.bottom < bottom) <= 1
+  }
 }
