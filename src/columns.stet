@@ -20,6 +20,9 @@ pub fn Span.middle(self) -> Int { (@first + @last).floor_div(2) }
 // `edges` has the column on each lane's left, and then the one on the last lane's right.
 pub data Columns { cards: List<Span>, risers: List<Int>, edges: List<Int> }
 
+// The columns between the lane's edges.
+pub fn Columns.inside(self, lane: Size) -> Int { @edges[lane + 1] - @edges[lane] - 1 }
+
 pub fn Columns.count(self) -> Int { @edges[@edges.size - 1] + 1 }
 
 // The blocks are the cards, then the risers and then the edges. Even layers are rows, and odd ones

@@ -7,6 +7,10 @@ import ./ports { column_width }
 import ./risers { Riser }
 import ./stacking { Stacker }
 
+// The search for more room stops when this many lanes have run out of it, since each try lays out
+// the whole map.
+const rounds = 6
+
 pub data Grid { plan: Plan, risers: List<Riser>, columns: Columns }
 pub data TooNarrow { least_width: Int }
 
@@ -18,16 +22,86 @@ fn Grid.of(debate: Debate, take plan: Plan, ranks: [Int]) -> Grid {
   Grid { plan, risers: upright, columns }
 }
 
+// How much the grid is stacked: its last row, and then the sum of all its cards' rows.
+fn Grid.depth(self) -> (Int, Int) {
+  rows = @plan.spots.map(spot => Int(spot.row))
+  (rows.max() else 0, rows.sum())
+}
+
+// Gives a lane one more column of room. Its last step gives it none, which unstacks it.
+data Step { lane: Size, room: Int? }
+
+// Returns every step from the narrowest grid to the flat one. Lanes first get the room that their
+// lines take anyway, and then more in proportion to their cards, so that they end about level.
+fn find_steps(flat: Grid, narrowest: Grid, widths: [Int]) -> List<Step> {
+  var loads = List.filled(flat.plan.lanes.size, 0)
+  for id, spot in flat.plan.spots {
+    if spot.row > 0 or flat.plan.lanes[spot.lane] == :other { loads[spot.lane] += widths[id] }
+  }
+
+  var keyed = List<((Bool, F64), Step)>()
+  for lane, load in loads {
+    (least, most) = (narrowest.columns.inside(lane), flat.columns.inside(lane))
+    for room in columns.point_columns..=most {
+      share = F64(room) / F64(if room > least { load + 1 } else { least })
+      keyed.push(
+        ((room > least, share), Step { lane, room: if room < most { room } else { none } })
+      )
+    }
+  }
+
+  keyed.sorted_by(each => each.0).map(each => each.1)
+}
+
+fn after_steps(take rooms: List<Int?>, steps: [Step]) -> List<Int?> {
+  for step in steps { rooms[step.lane] = step.room }
+  rooms
+}
+
+// Each round finds by halving how many steps can be taken, and drops the lane that can't take the
+// next. More room doesn't always make a wider or a shorter map, so every try is measured, and the
+// best one that fits is kept.
+fn widen(
+  take narrowest: Grid,
+  take steps: List<Step>,
+  most_width: Int,
+  grid_for: fn([Int?]) -> Grid,
+) -> Grid {
+  var rooms = List<Int?>.filled(narrowest.plan.lanes.size, 0), best = narrowest
+  for _ in 0..rounds {
+    var fitting = 0, too_many = steps.size + 1
+    while fitting + 1 < too_many {
+      count = (fitting + too_many) / 2
+      grid = grid_for(after_steps(rooms, steps[..count]))
+      if grid.width() > most_width {
+        too_many = count
+      } else {
+        fitting = count
+        if grid.depth() <= best.depth() { best = grid }
+      }
+    }
+
+    Step { lane: full, .. } = steps.get(fitting) else break
+    rooms = after_steps(rooms, steps[..fitting])
+    steps = steps[fitting..].filter(step => step.lane != full)
+  }
+
+  best
+}
+
 pub fn Grid.within(debate: Debate, most_width: Int) -> Grid {
   plan = Plan.of(debate)
   ranks = order.ranks(debate, plan)
   flat = Grid.of(debate, plan, ranks)
   if flat.width() <= most_width { return flat }
 
-  narrowest = Grid.of(debate, Stacker(debate, flat.plan, ranks).plan(), ranks)
+  widths = flat.columns.cards.map(card => card.last - card.first + 1)
+  stacker = Stacker(debate, flat.plan, ranks, widths)
+  narrowest = Grid.of(debate, stacker.plan(List<Int?>.filled(flat.plan.lanes.size, 0)), ranks)
   if narrowest.width() > most_width {
     fail TooNarrow { least_width: min(flat.width(), narrowest.width()) }
   }
 
-  narrowest
+  steps = find_steps(flat, narrowest, widths)
+  widen(narrowest, steps, most_width, rooms => Grid.of(debate, stacker.plan(rooms), ranks))
 }

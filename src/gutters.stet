@@ -39,6 +39,15 @@ fn share_tracks(risers: [Riser]) -> List<Size> {
   tracks
 }
 
+// A card that's where the riser's line goes next.
+fn goal_of(debate: Debate, plan: Plan, risers: [Riser], riser: Riser) -> Size {
+  if riser.kind is :spine {
+    risers[riser.connection].anchor(debate, plan)
+  } else {
+    aim(debate, riser.connection)
+  }
+}
+
 // Returns each riser's track, which is none if it crosses no row or its lane isn't stacked. A riser
 // takes the side that its line is heading for, or else the one that's nearer its card.
 pub fn assign(debate: Debate, plan: Plan, risers: [Riser], ranks: [Int]) -> List<Track?> {
@@ -51,7 +60,7 @@ pub fn assign(debate: Debate, plan: Plan, risers: [Riser], ranks: [Int]) -> List
     anchor = riser.anchor(debate, plan)
     lane = plan.spots[anchor].lane
     if riser.top_gap == riser.foot_gap or not plan.stacked_lanes.has(lane) { continue }
-    goal = plan.spots[aim(debate, riser.connection)].lane
+    goal = plan.spots[goal_of(debate, plan, risers, riser)].lane
     is_left = if goal == lane { left_halves[anchor] } else { goal < lane }
     key = (-riser.foot_gap, riser.top_gap, if is_left { ranks[anchor] } else { -ranks[anchor] })
     gutters.get_or_insert((lane, is_left), []).push((key, id))

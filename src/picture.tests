@@ -179,7 +179,7 @@ fn read_element(opening: Str, text: Str, order: Size) -> Element {
     if pair is [name, value] { attributes[name.trim().trim_suffix("=")] = value }
   }
 
-  plain = text.replace("&lt;", "<").replace("&gt;", ">").replace("&amp;", "&")
+  plain = text.replace("&lt;", "<").replace("&gt;", ">").replace("&#39;", "'").replace("&amp;", "&")
   Element { tag, attributes, text: plain, order }
 }
 

@@ -265,3 +265,41 @@ pub fn Sample.expected_note(self, statuses: Map<Text, Text>, name: Str) -> Text?
 
   "waits on {briefly(blamed)}"
 }
+
+fn sorted_names(group: Str) -> List<Text> { group.split_text(" + ").map(name => "{name}").sorted() }
+
+// Reads a debate that's written tidily, as the cases in a ticket are.
+pub fn Sample.written(text: Str) -> Sample {
+  var sample = Sample { names: [], proposals: [], links: [] }
+  for line in text.lines().filter(each => not each.is_blank()) {
+    (head, rest) = line.trim().cut_text(": ")
+    (kind, some(tail)) = head.cut(' ') else {
+      sample.title = rest
+      continue
+    }
+
+    if rest is some(words) {
+      (name, author) = tail.cut_text(" by ")
+      sample.names.push(name)
+      sample.texts[name] = words
+      if author is some(known) { sample.authors[name] = known }
+      if kind == "proposal" { sample.proposals.push(name) }
+    } else {
+      (target, partners) = tail.cut_text(" with ")
+      poster = sample.names[sample.names.size - 1]
+      sample.links.push(Link {
+        sources: if partners is some(group) {
+          sorted_names("{poster} + {group}")
+        } else {
+          [poster]
+        },
+        is_support: kind == "supports",
+        target: target.split_text(" -> ")
+          .map(group => sorted_names(group).join(" + "))
+          .join(" -> "),
+      })
+    }
+  }
+
+  sample
+}

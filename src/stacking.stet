@@ -1,8 +1,11 @@
-// Moves a plan's cards down until each lane is one card across. It fills the rows from the top, and
+// Moves a plan's cards down until each lane fits its room. It fills the rows from the top, and
 // the points that became ready last go first, so a thread is finished before the next is begun.
 import graph
 import ./debate { Debate }
 import ./plan { Plan }
+import ./traffic { Traffic }
+
+const unlimited = Size.largest()
 
 // What has to have a row before a point can have one. A group waits for all that it bears on
 // outside itself, and comes below those. A member also waits for any other that it bears on, unless
@@ -14,6 +17,9 @@ pub type Stacker {
   debate: read Debate,
   flat: read Plan,
   ranks: [Int],
+  // Each card's width, in columns.
+  widths: [Int],
+  traffic: Traffic,
   members: List<List<Size>>,
   waits: Waits,
   // For each point, the groups that wait for it, and the members of its own group that do.
@@ -21,7 +27,7 @@ pub type Stacker {
   members_after: List<List<Size>>,
 }
 
-pub fn Stacker.new(debate: Debate, flat: Plan, ranks: [Int]) -> Stacker {
+pub fn Stacker.new(debate: Debate, flat: Plan, ranks: [Int], widths: [Int]) -> Stacker {
   count = debate.points.size
   subjects = plan.find_subjects(debate).map(each => each.all.map(id => Int(id)))
   var circles = List.filled(count, 0)
@@ -45,13 +51,15 @@ pub fn Stacker.new(debate: Debate, flat: Plan, ranks: [Int]) -> Stacker {
     }
   }
 
-  Stacker { debate, flat, ranks, members, waits, groups_after, members_after }
+  traffic = Traffic(debate, flat)
+  Stacker { debate, flat, ranks, widths, traffic, members, waits, groups_after, members_after }
 }
 
 // One stacking, as far as it has got.
 type Progress {
   stacker: read Stacker,
   waits: Waits,
+  traffic: Traffic,
   // For each lane, the points that could take the next row. The last has first choice.
   ready: List<List<Size>>,
 }
@@ -69,20 +77,27 @@ fn Progress.make_ready(edit self, ids: [Size]) {
   for _, id in reverse ids { @ready[@lane_of(id)].push(id) }
 }
 
-// Returns the points that take the lane's next row.
-fn Progress.fill(edit self, lane: Size) -> List<Size> {
-  id = @ready[lane].pop() else return []
-  for member in @stacker.members_after[id] {
-    @waits.by_point[member] -= 1
-    if @waits.by_point[member] == 0 { @make_ready([member]) }
+// Returns the points that take the lane's next row. One always does, if any is ready.
+fn Progress.fill(edit self, lane: Size, room: Int) -> List<Size> {
+  var placed = List<Size>(), left = room - @traffic.passing[lane]
+  while @ready[lane].last() is some(id) {
+    left += @traffic.ending_at(id, lane) - @stacker.widths[id]
+    if left < 0 and not placed.is_empty() { break }
+    _ = @ready[lane].pop()
+    placed.push(id)
+    for member in @stacker.members_after[id] {
+      @waits.by_point[member] -= 1
+      if @waits.by_point[member] == 0 { @make_ready([member]) }
+    }
   }
 
-  [id]
+  placed
 }
 
 fn Progress.finish_row(edit self, ids: [Size]) {
   var replies = List<Size>()
   for id in ids {
+    @traffic.place(id)
     var groups = List<Size>()
     for group in @stacker.groups_after[id] {
       @waits.by_group[group] -= 1
@@ -95,10 +110,21 @@ fn Progress.finish_row(edit self, ids: [Size]) {
   @make_ready(replies)
 }
 
-pub fn Stacker.plan(self) -> Plan {
+// `rooms` has the columns that each lane's cards and lines may take, or none if it isn't to be
+// stacked. Lines are only estimated here, so a lane can turn out wider than its room.
+pub fn Stacker.plan(self, rooms: [Int?]) -> Plan {
   lanes = List<Size>.filled_by(@flat.lanes.size, lane => lane)
-  var stacked = Plan { ..@flat, stacked_lanes: Set.of(lanes) }
-  var progress = Progress { stacker: self, waits: @waits, ready: lanes.map(_ => List<Size>()) }
+  var stacked = Plan {
+    ..@flat,
+    stacked_lanes: Set.of(lanes.filter(lane => rooms[lane] is not none)),
+  }
+
+  var progress = Progress {
+    stacker: self,
+    waits: @waits,
+    traffic: @traffic,
+    ready: lanes.map(_ => List<Size>()),
+  }
 
   ids = List<Size>.filled_by(@flat.spots.size, id => id)
   proposals = ids.filter(id => @debate.points[id].is_proposal)
@@ -109,7 +135,10 @@ pub fn Stacker.plan(self) -> Plan {
   var row = if proposals.is_empty() { 0 } else { 1 }
   while progress.ready.any(waiting => not waiting.is_empty()) {
     var placed = List<Size>()
-    for lane in lanes { placed.append(progress.fill(lane)) }
+    for lane in lanes {
+      placed.append(progress.fill(lane, rooms[lane] else unlimited))
+    }
+
     for id in placed { stacked.spots[id].row = row }
     progress.finish_row(placed)
     row += 1

@@ -275,3 +275,18 @@ test "a stacked objection to a connection joins its line nearby" {
     expect cards.count(card => top < card.area.top and card.area.bottom < bottom) <= 1
   }
 }
+
+fn row_count(sample: Sample, width: Int) -> Int {
+  page = fitting.check(sample, fitting.map_within(sample.text(), width), width)
+  Set.of(page.cards.map((_, card) => card.area.top.bits())).size
+}
+
+test "a map that's only just too wide gains one row" {
+  sample = awkward(each(:fan, :one_bracket, :one_line_disputed, :nested, :circle), 13)
+  expect row_count(sample, 2727) == 3
+}
+
+// There's room for 29 lines and one card at the top, but for four cards in the last rows.
+test "lower rows take the room that the lines leave" {
+  expect row_count(awkward(:fan, 31), 1000) <= 16
+}
