@@ -1,8 +1,10 @@
 // Moves a plan's cards down until each lane fits its room. It fills the rows from the top, and
 // the points that became ready last go first, so a thread is finished before the next is begun.
 import graph
+import ./columns { point_columns }
 import ./debate { Debate }
 import ./plan { Plan }
+import ./threads { Shape, Threads }
 import ./traffic { Traffic }
 
 const unlimited = Size.largest()
@@ -16,9 +18,7 @@ data Waits { by_group: List<Int>, by_point: List<Int> }
 pub type Stacker {
   debate: read Debate,
   flat: read Plan,
-  ranks: [Int],
-  // Each card's width, in columns.
-  widths: [Int],
+  threads: Threads,
   traffic: Traffic,
   members: List<List<Size>>,
   waits: Waits,
@@ -27,6 +27,7 @@ pub type Stacker {
   members_after: List<List<Size>>,
 }
 
+// `widths` has each card's width, in columns.
 pub fn Stacker.new(debate: Debate, flat: Plan, ranks: [Int], widths: [Int]) -> Stacker {
   count = debate.points.size
   subjects = plan.find_subjects(debate).map(each => each.all.map(id => Int(id)))
@@ -52,12 +53,14 @@ pub fn Stacker.new(debate: Debate, flat: Plan, ranks: [Int], widths: [Int]) -> S
   }
 
   traffic = Traffic(debate, flat)
-  Stacker { debate, flat, ranks, widths, traffic, members, waits, groups_after, members_after }
+  threads = Threads(debate, flat, ranks, widths)
+  Stacker { debate, flat, threads, traffic, members, waits, groups_after, members_after }
 }
 
 // One stacking, as far as it has got.
 type Progress {
   stacker: read Stacker,
+  rooms: [Int?],
   waits: Waits,
   traffic: Traffic,
   // For each lane, the points that could take the next row. The last has first choice.
@@ -66,11 +69,14 @@ type Progress {
 
 fn Progress.lane_of(self, id: Size) -> Size { @stacker.flat.spots[id].lane }
 
+// The columns that the lane's lines leave for cards.
+fn Progress.room(self, lane: Size) -> Int { (@rooms[lane] else unlimited) - @traffic.passing[lane] }
+
 // Returns the members of these groups that can now have a row, in the order that they should.
 fn Progress.open(self, groups: [Size]) -> List<Size> {
   groups
     .flat_map(group => @stacker.members[group].filter(id => @waits.by_point[id] == 0))
-    .sorted_by(id => @stacker.ranks[id])
+    .sorted_by(id => @stacker.threads.turn(id, @room(@lane_of(id))))
 }
 
 fn Progress.make_ready(edit self, ids: [Size]) {
@@ -78,19 +84,27 @@ fn Progress.make_ready(edit self, ids: [Size]) {
 }
 
 // Returns the points that take the lane's next row. One always does, if any is ready.
-fn Progress.fill(edit self, lane: Size, room: Int) -> List<Size> {
-  var placed = List<Size>(), left = room - @traffic.passing[lane]
-  while @ready[lane].last() is some(id) {
-    left += @traffic.ending_at(id, lane) - @stacker.widths[id]
-    if left < 0 and not placed.is_empty() { break }
-    _ = @ready[lane].pop()
+fn Progress.fill(edit self, lane: Size) -> List<Size> {
+  var placed = List<Size>(), passed_over = List<Size>(), taken = Shape.empty(), room = @room(lane)
+  while @ready[lane].pop() is some(id) {
+    shape = @stacker.threads.shapes[id]
+    freed = @traffic.ending_at(id, lane)
+    if not placed.is_empty() and not taken.has_room_for(shape, room + freed) {
+      passed_over.push(id)
+      if taken.first_row() + point_columns > room + freed { break }
+      continue
+    }
+
     placed.push(id)
+    taken.add(shape)
+    room += freed
     for member in @stacker.members_after[id] {
       @waits.by_point[member] -= 1
       if @waits.by_point[member] == 0 { @make_ready([member]) }
     }
   }
 
+  @make_ready(passed_over)
   placed
 }
 
@@ -121,6 +135,7 @@ pub fn Stacker.plan(self, rooms: [Int?]) -> Plan {
 
   var progress = Progress {
     stacker: self,
+    rooms,
     waits: @waits,
     traffic: @traffic,
     ready: lanes.map(_ => List<Size>()),
@@ -135,9 +150,7 @@ pub fn Stacker.plan(self, rooms: [Int?]) -> Plan {
   var row = if proposals.is_empty() { 0 } else { 1 }
   while progress.ready.any(waiting => not waiting.is_empty()) {
     var placed = List<Size>()
-    for lane in lanes {
-      placed.append(progress.fill(lane, rooms[lane] else unlimited))
-    }
+    for lane in lanes { placed.append(progress.fill(lane)) }
 
     for id in placed { stacked.spots[id].row = row }
     progress.finish_row(placed)

@@ -290,3 +290,73 @@ test "a map that's only just too wide gains one row" {
 test "lower rows take the room that the lines leave" {
   expect row_count(awkward(:fan, 31), 1000) <= 16
 }
+
+// Each reason has a chain of this many replies.
+fn threads(reason_count: Size, reply_count: Size) -> Sample {
+  Sample.written(
+    "proposal p: P\n"
+      + List
+        .filled_by(reason_count, reason => {
+          replies = List.filled_by(
+            reply_count,
+            at => "point r{reason}-{at + 1}: T\nchallenges r{reason}-{at}\n",
+          )
+          "point r{reason}-0: T\nsupports p\n{replies.join("")}"
+        })
+        .join("")
+  )
+}
+
+// The most rows that any point is below a point that it answers, leaving out the proposals.
+fn longest_reach(sample: Sample, width: Int) -> Int {
+  cards = fitting.check(sample, fitting.map_within(sample.text(), width), width).cards
+  tops =
+    Set.of(cards.map((_, card) => card.area.top.to_int() else panic("a card has a top"))).keys()
+  sample.links
+      .filter(link => not sample.proposals.has(link.target))
+      .map(link => {
+        tops.count(top => cards[link.target].area.top < F64(top) <= cards[link.sources[0]].area.top)
+      })
+      .max()
+    else 0
+}
+
+test "an only reply is in the row below what it answers" {
+  expect longest_reach(threads(9, each(1, 3)), each(500, 800, 1200, 2000)) == 1
+}
+
+test "a reason waits for a row where its replies can follow it" {
+  posts = List.filled_by(4, reason => {
+    "point r{reason}: T\nsupports p\n"
+      + List.filled_by(6, at => "point r{reason}-{at}: T\nchallenges r{reason}\n").join("")
+  })
+
+  expect longest_reach(Sample.written("proposal p: P\n" + posts.join("")), 900) <= 3
+}
+
+test "short branches go first, so a long thread needs few lines beside it" {
+  posts = List.filled_by(60, at => "point n{at + 1}: T\nsupports n{at / 3 * 3}\n")
+  expect fitting.least_width("proposal n0: P\n" + posts.join("")) == 388
+}
+
+test "a deep thread starts at the top, and short ones run beside it" {
+  leaves = List.filled_by(10, at => "point a{at}: T\nsupports p\n").join("")
+  expect row_count(Sample.written(threads(1, 5).text() + "\n" + leaves), 1000) == 7
+}
+
+test "a circle that's stacked reads down from where it's entered" {
+  text = """
+    proposal p: P
+    point b: T
+      challenges c
+      challenges p
+    point a: T
+      challenges b
+    point d: T
+      challenges a
+    point c: T
+      challenges d
+    """
+  cards = fitting.check(Sample.written(text), fitting.map_within(text, 400), 400).cards
+  expect cards.keys().sorted_by(name => cards[name].area.top) == ["p", "b", "a", "d", "c"]
+}
