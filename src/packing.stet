@@ -12,18 +12,32 @@ pub type Packing {
 // The least and the greatest position of each block.
 pub data Room { least: List<Int>, most: List<Int> }
 
-// `order` lists the blocks from left to right. Any that it leaves out are in nobody's way.
-pub fn Packing.of(blocks: [Block], order: [Size]) -> Packing {
-  var neighbors = List<(Size, Size)>(), rightmost = List<Size?>()
-  for id in order {
-    block = blocks[id]
-    rightmost.grow_to(block.last_layer + 1, none)
-    for layer in block.first_layer..=block.last_layer {
-      if rightmost[layer] is some(left) and neighbors.last() != (left, id) {
-        neighbors.push((left, id))
-      }
+// The rightmost block so far, in the layers from this one to the next band's first.
+data Band { first_layer: Size, block: Size? }
 
-      rightmost[layer] = id
+// `order` lists the blocks from left to right. Any that it leaves out are in nobody's way. It goes
+// by bands of layers, since a line in a stacked map can pass thousands of rows.
+pub fn Packing.of(blocks: [Block], order: [Size]) -> Packing {
+  var neighbors = List<(Size, Size)>(), bands: List<Band> = [Band { first_layer: 0, block: none }]
+  for id in order {
+    Block { first_layer, last_layer, .. } = blocks[id]
+    start = bands.partition_point(band => band.first_layer <= first_layer) - 1
+    end = bands.partition_point(band => band.first_layer <= last_layer)
+    for band in bands[start..end] {
+      if band.block is some(left) and neighbors.last() != (left, id) { neighbors.push((left, id)) }
+    }
+
+    // The bands at each end keep the layers that the block doesn't reach.
+    if bands.get(end)?.first_layer != last_layer + 1 {
+      bands.insert(end, Band { first_layer: last_layer + 1, block: bands[end - 1].block })
+    }
+
+    own = Band { first_layer, block: id }
+    bands.remove_range(start + 1, end)
+    if bands[start].first_layer == first_layer {
+      bands[start] = own
+    } else {
+      bands.insert(start + 1, own)
     }
   }
 

@@ -46,3 +46,21 @@ test "blocks that share a layer never overlap" (wanted: List<Wanted>, is_confine
     }
   }
 }
+
+test "blocks are no further right than those in their own layers make them" (wanted: List<Wanted>) {
+  blocks = wanted.map(each => Block {
+    first_layer: each.layer % 8,
+    last_layer: each.layer % 8 + each.extra_layers % 5,
+    width: each.width,
+  })
+
+  var ends = [0; 12], expected = List<Int>()
+  for block in blocks {
+    position = ends[block.first_layer..block.last_layer + 1].max() else 0
+    for layer in block.first_layer..=block.last_layer { ends[layer] = position + block.width }
+    expected.push(position)
+  }
+
+  packing = Packing.of(blocks, List.filled_by(blocks.size, id => id))
+  expect packing.push_right(List.filled(blocks.size, 0)) == expected
+}
