@@ -85,19 +85,19 @@ fn Progress.make_ready(edit self, ids: [Size]) {
 
 // Returns the points that take the lane's next row. One always does, if any is ready.
 fn Progress.fill(edit self, lane: Size) -> List<Size> {
-  var placed = List<Size>(), passed_over = List<Size>(), taken = Shape.empty(), room = @room(lane)
+  var placed = List<Size>(), passed_over = List<Size>(), taken = Shape.empty()
   while @ready[lane].pop() is some(id) {
     shape = @stacker.threads.shapes[id]
-    freed = @traffic.ending_at(id, lane)
-    if not placed.is_empty() and not taken.has_room_for(shape, room + freed) {
+    room = @room(lane) - @traffic.change_at(id, lane)
+    if not placed.is_empty() and not taken.has_room_for(shape, room) {
       passed_over.push(id)
-      if taken.first_row() + point_columns > room + freed { break }
+      if taken.first_row() + point_columns > room { break }
       continue
     }
 
     placed.push(id)
     taken.add(shape)
-    room += freed
+    @traffic.place(id)
     for member in @stacker.members_after[id] {
       @waits.by_point[member] -= 1
       if @waits.by_point[member] == 0 { @make_ready([member]) }
@@ -111,7 +111,7 @@ fn Progress.fill(edit self, lane: Size) -> List<Size> {
 fn Progress.finish_row(edit self, ids: [Size]) {
   var replies = List<Size>()
   for id in ids {
-    @traffic.place(id)
+    @traffic.leave(id)
     var groups = List<Size>()
     for group in @stacker.groups_after[id] {
       @waits.by_group[group] -= 1
@@ -145,6 +145,7 @@ pub fn Stacker.plan(self, rooms: [Int?]) -> Plan {
   proposals = ids.filter(id => @debate.points[id].is_proposal)
   roots = progress.open(ids.filter(group => @waits.by_group[group] == 0))
   progress.make_ready(roots.filter(id => not @debate.points[id].is_proposal))
+  for id in proposals { progress.traffic.place(id) }
   progress.finish_row(proposals)
 
   var row = if proposals.is_empty() { 0 } else { 1 }

@@ -360,3 +360,7 @@ test "a circle that's stacked reads down from where it's entered" {
   cards = fitting.check(Sample.written(text), fitting.map_within(text, 400), 400).cards
   expect cards.keys().sorted_by(name => cards[name].area.top) == ["p", "b", "a", "d", "c"]
 }
+
+test "objections to one connection take the room that their lines leave" {
+  expect row_count(awkward(:one_line_disputed, 31), 1000) <= 16
+}

@@ -1,10 +1,22 @@
-// Counts the lines that pass the next row of each lane, while a map is stacked from the top down. A
-// line passes once some of its ends have rows, until they all do.
+// Counts the lines that pass a row of each lane, while a map is stacked from the top down. A line
+// passes the rows below its first end, until all its ends have rows. An objection to a connection
+// passes that connection's source too, since it joins the line above that card.
 import ./debate { Debate }
 import ./plan { Plan }
 import ./risers
 
-data Line { lane: Size, end_count: Size, placed_count: Size = 0 }
+data Line { lane: Size, is_hook: Bool, ends_left: Size, is_passing: Bool = false }
+
+// How the count of lines changes when one more of this line's ends takes the row.
+fn Line.change(self) -> Int {
+  if @is_passing and @ends_left == 1 {
+    -1
+  } else if @is_hook and not @is_passing and @ends_left > 1 {
+    1
+  } else {
+    0
+  }
+}
 
 pub type Traffic {
   lines: List<Line>,
@@ -19,7 +31,8 @@ pub fn Traffic.new(debate: Debate, plan: Plan) -> Traffic {
     sources = connection.sources
     lines.push(Line {
       lane: plan.spots[sources[sources.size / 2]].lane,
-      end_count: sources.size + 1,
+      is_hook: connection.depth > 0,
+      ends_left: sources.size + 1,
     })
 
     for end in sources + [risers.aim(debate, id)] { lines_at[end].push(id) }
@@ -28,30 +41,27 @@ pub fn Traffic.new(debate: Debate, plan: Plan) -> Traffic {
   Traffic { lines, lines_at: Frozen.of(lines_at), passing: List.filled(plan.lanes.size, 0) }
 }
 
-// How many of the lines that pass in this lane would stop at the point, if it took the next row.
-pub fn Traffic.ending_at(self, point: Size, lane: Size) -> Int {
-  @lines_at[point].count(id => {
-    line = @lines[id]
-    line.lane == lane and line.placed_count + 1 == line.end_count
-  })
+// How many more lines would pass in this lane, if the point took the row.
+pub fn Traffic.change_at(self, point: Size, lane: Size) -> Int {
+  @lines_at[point].sum(id => if @lines[id].lane == lane { @lines[id].change() } else { 0 })
 }
 
 pub fn Traffic.place(edit self, point: Size) {
   for id in @lines_at[point] {
     edit line = @lines[id]
-    line.placed_count += 1
-    if line.placed_count == 1 { @passing[line.lane] += 1 }
-    if line.placed_count == line.end_count { @passing[line.lane] -= 1 }
+    change = line.change()
+    line.ends_left -= 1
+    if change != 0 { line.is_passing = change > 0 }
+    @passing[line.lane] += change
   }
 }
 
-test "a bracket is one line, which passes until its last member has a row" {
-  read = debate.read("point a: A\nsupports p with b\npoint b: B\nproposal p: P")
-  var traffic = Traffic(read, Plan.of(read))
-  traffic.place(2)
-  expect traffic.passing == [1] and traffic.ending_at(0, 0) == 0
-  traffic.place(0)
-  expect traffic.passing == [1] and traffic.ending_at(1, 0) == 1
-  traffic.place(1)
-  expect traffic.passing == [0]
+// Starts the lines that go down from a point, once its row is full.
+pub fn Traffic.leave(edit self, point: Size) {
+  for id in @lines_at[point] {
+    edit line = @lines[id]
+    if line.is_passing or line.ends_left == 0 { continue }
+    line.is_passing = true
+    @passing[line.lane] += 1
+  }
 }
