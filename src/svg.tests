@@ -364,3 +364,10 @@ test "a circle that's stacked reads down from where it's entered" {
 test "objections to one connection take the room that their lines leave" {
   expect row_count(awkward(:one_line_disputed, 31), 1000) <= 16
 }
+
+// Eight cards fit across, less the lines beside them.
+test "a bushy debate fills its rows" {
+  posts = List.filled_by(120, at => "point n{at + 1}: T\nsupports n{at / 3}\n")
+  page = fitting.Page.of(fitting.map_within("proposal n0: P\n" + posts.join(""), 1920))
+  expect Set.of(page.cards.map((_, card) => card.area.top.bits())).size <= 24
+}

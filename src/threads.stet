@@ -6,10 +6,11 @@ import ./debate { Debate }
 import ./plan { Plan }
 import ./risers
 
-// Room is set aside for a thread this many rows ahead.
-const lookahead = 8
+// Room is set aside for a point and its direct replies. Looking further brings later replies a
+// little nearer, but leaves rows half empty, and makes a bushy debate up to half as tall again.
+const lookahead = 2
 
-// The columns that some threads take in each row from their first, if none of them is stacked.
+// The columns that some threads take in each of their first rows, if none of them is stacked.
 pub type Shape { rows: [Int; lookahead] = [0; lookahead], card_count: Int = 0, depth: Int = 0 }
 
 pub fn Shape.empty() -> Shape { Shape {} }
