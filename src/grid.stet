@@ -7,9 +7,9 @@ import ./ports { column_width }
 import ./risers { Riser }
 import ./stacking { Stacker }
 
-// The search for more room stops when this many lanes have run out of it, since each try lays out
-// the whole map.
-const rounds = 6
+// Each try lays out the whole map, so the search for more room has fewer rounds on a larger one. It
+// has one, and another for each time that the map's cards and risers go into this.
+const search_budget = 40_000
 
 pub data Grid { plan: Plan, risers: List<Riser>, columns: Columns }
 pub data TooNarrow { least_width: Int }
@@ -68,7 +68,7 @@ fn widen(
   grid_for: fn([Int?]) -> Grid,
 ) -> Grid {
   var rooms = List<Int?>.filled(narrowest.plan.lanes.size, 0), best = narrowest
-  for _ in 0..rounds {
+  for _ in 0..=search_budget / (best.plan.spots.size + best.risers.size) {
     var fitting = 0, too_many = steps.size + 1
     while fitting + 1 < too_many {
       count = (fitting + too_many) / 2

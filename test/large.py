@@ -1,7 +1,10 @@
 #!/usr/bin/env python3
 # Draws very large debates of awkward shapes with the built program, and reads each map back as XML.
+# Each is drawn as it comes, and then fitted to its least width and to two larger ones.
 import collections
 import os
+import random
+import re
 import subprocess
 import sys
 import time
@@ -11,22 +14,38 @@ SIZE = int(sys.argv[1]) if len(sys.argv) > 1 else 3000  # This has to be even.
 HALF = SIZE // 2
 
 
-def check(shape, lines_of, **expected):
-    debate = "".join(f"{lines_of(n)}\n" for n in range(SIZE))
+def run(debate, *options):
     start = time.monotonic()
-    run = subprocess.run(
-        [os.environ["PROGRAM"]], input=debate.encode(), stdout=subprocess.PIPE, check=True
-    )
-    print(f"{shape}: {time.monotonic() - start:.1f} s")
+    result = subprocess.run([os.environ["PROGRAM"], *options], input=debate, capture_output=True)
+    seconds = time.monotonic() - start
+    assert seconds < 10 or SIZE > 3000, (options, seconds)
+    print(f" {seconds:.1f} s", end="")
+    return result
 
-    cards = [
-        element
-        for element in xml.fromstring(run.stdout).iter()
-        if element.get("class", "").startswith("card ")
-    ]
+
+# Returns the map's width.
+def draw(debate, expected, *options):
+    result = run(debate, *options)
+    assert result.returncode == 0, (options, result.stderr)
+    page = xml.fromstring(result.stdout)
+    cards = [element for element in page.iter() if element.get("class", "").startswith("card ")]
     assert sorted(card.get("id") for card in cards) == sorted(f"point-n{n}" for n in range(SIZE))
     statuses = collections.Counter(card.get("class").split()[1] for card in cards)
-    assert statuses == expected, (shape, statuses)
+    assert statuses == expected, (options, statuses)
+    return int(page.get("width"))
+
+
+def check(shape, lines_of, **expected):
+    print(f"{shape}:", end="")
+    debate = "".join(f"{lines_of(n)}\n" for n in range(SIZE)).encode()
+    widest = draw(debate, expected)
+
+    refusal = run(debate, "--width", "1")
+    assert refusal.returncode == 2 and not refusal.stdout, refusal.stderr
+    least = int(re.search(rb"needs a width of at least (\d+)", refusal.stderr)[1])
+    for width in least, least + 1000, (least + widest) // 2:
+        assert draw(debate, expected, "--width", str(width)) <= width
+    print()
 
 
 def below_proposal(relations_of):
@@ -81,4 +100,10 @@ check(
     below_proposal(lambda n: brackets.get(n, "")),
     standing=SIZE - 1,
     answered=1,
+)
+rng = random.Random(1)
+check(
+    "five reasons from each point, for any earlier ones",
+    below_proposal(lambda n: "\n".join(f"supports n{rng.randrange(n)}" for _ in range(5))),
+    standing=SIZE,
 )
