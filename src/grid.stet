@@ -67,7 +67,9 @@ fn widen(
   most_width: Int,
   grid_for: fn([Int?]) -> Grid,
 ) -> Grid {
-  var rooms = List<Int?>.filled(narrowest.plan.lanes.size, 0), best = narrowest
+  claim if (old narrowest).width() <= most_width { result.width() <= most_width }
+
+  var rooms = no_room(narrowest.plan), best = narrowest
   for _ in 0..=search_budget / (best.plan.spots.size + best.risers.size) {
     var fitting = 0, too_many = steps.size + 1
     while fitting + 1 < too_many {
@@ -89,15 +91,34 @@ fn widen(
   best
 }
 
+fn card_widths(grid: Grid) -> List<Int> {
+  grid.columns.cards.map(card => card.last - card.first + 1)
+}
+
+fn no_room(plan: Plan) -> List<Int?> { List<Int?>.filled(plan.lanes.size, 0) }
+
+// The narrower of the flat grid and the one where each lane is one card across.
+pub spec fn least_width(debate: Debate) -> Int {
+  plan = Plan.of(debate)
+  ranks = order.ranks(debate, plan)
+  flat = Grid.of(debate, plan, ranks)
+  stacked = Stacker(debate, flat.plan, ranks, card_widths(flat)).plan(no_room(flat.plan))
+  min(flat.width(), Grid.of(debate, stacked, ranks).width())
+}
+
 pub fn Grid.within(debate: Debate, most_width: Int) -> Grid {
+  claim if succeeds { result.width() <= most_width }
+  claim fails == (most_width < least_width(debate))
+  claim if fails TooNarrow { least_width: named } { named == least_width(debate) }
+
   plan = Plan.of(debate)
   ranks = order.ranks(debate, plan)
   flat = Grid.of(debate, plan, ranks)
   if flat.width() <= most_width { return flat }
 
-  widths = flat.columns.cards.map(card => card.last - card.first + 1)
+  widths = card_widths(flat)
   stacker = Stacker(debate, flat.plan, ranks, widths)
-  narrowest = Grid.of(debate, stacker.plan(List<Int?>.filled(flat.plan.lanes.size, 0)), ranks)
+  narrowest = Grid.of(debate, stacker.plan(no_room(flat.plan)), ranks)
   if narrowest.width() > most_width {
     fail TooNarrow { least_width: min(flat.width(), narrowest.width()) }
   }
