@@ -48,6 +48,10 @@ None.
   With `--width`, they may take several rows, and so may the members of a bracket.
 - A point that's level with what it bears on only because of a bracket may stay level with it when
   the map is stacked, or go below it, but never above.
+- A stacked map is the shortest of those that were tried, and not always the shortest there could be.
+  So a little more width can now and then give a slightly taller map.
+- In a stacked column, short threads tend to come before long ones, whatever their order across the
+  unstacked map. A row may be left part empty, so that a point's replies can come right below it.
 - A width is written in digits, and has no upper limit. A bad option is reported before a mistake in
   the debate, and that before a width that's too small.
 - On a card, a bracket's names go in name order. More than three partners, or more than three names

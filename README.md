@@ -7,10 +7,11 @@ get a bracket, and an objection to a connection ends on that connection's line.
     stet build -o tmp/argmap                          # builds it
     tmp/argmap examples/showcase.debate -o tmp/map.svg
     tmp/argmap examples/showcase.debate --text        # lists the statuses instead
+    tmp/argmap examples/museum.debate --width 1920 -o tmp/map.svg   # fits it to a screen
 
 It reads standard input if there's no file, and prints if there's no `-o`. It exits with 1 for a
-mistake in the debate, with 2 for a wrong option, input that it can't read or an output that would
-replace a debate, and with 3 if it can't write the output.
+mistake in the debate, with 2 for a wrong option, a width that's too small, input that it can't read
+or an output that would replace a debate, and with 3 if it can't write the output.
 
 ## Writing a debate
 
@@ -62,6 +63,26 @@ member, and that card names the bracket in small print, as in `supports move wit
 The first letter of the title or of a point's text decides which side it's set from. If that letter
 is Arabic or Hebrew, all its lines are set from the right. Everything else is set from the left.
 
+## Fitting a screen or a page
+
+`--width PIXELS` keeps the whole page to at most that width, and lets it grow downward. It takes a
+whole number above zero, and can't go with `--text`. A map that already fits is unchanged.
+
+Nothing is shrunk or left out. The proposals keep the top row, and other cards move down within their
+shaded column, with their lines along its sides. A thread is kept together, so a later reason may
+wait below an earlier one's replies. A bracket that takes several rows has one spine, which joins
+them all to its plus. The title, the summary and the legend wrap.
+
+A width is refused only if the map is too wide even with each shaded column one card across. Then
+nothing is printed or saved, and the message says `needs a width of at least N`. N and every larger
+width work. These can force a refusal:
+- **Many shaded columns.** The margins take 68 pixels, each proposal 320, and each other column 240.
+  A debate with no proposals is one column.
+- **Many lines beside one card.** Each takes 20 pixels, and a proposal's column has room for four
+  already. So twelve reasons for one proposal need 528.
+- **Many lines to or from one card.** It grows by 20 pixels for each line past the 9th on its top or
+  its bottom, or past the 13th on a proposal.
+
 ## What's proved, and what's tested
 
 Proved of joining the posts, whenever they're accepted (src/debate.stet):
@@ -83,6 +104,12 @@ Proved of saving (src/main.stet):
 - A file is only written after it has been looked at and no debate was found in it. Telling a debate
   from another file is only tested.
 
+Proved of fitting, whenever the drawing finishes (src/svg.stet, src/layout.stet, src/grid.stet):
+- A debate has one least width. Every smaller width is refused with that number, and no other width
+  is refused. That it's no larger than it should be is only tested.
+- The width that's worked out for the shaded columns is never more than the page's margins leave.
+  That all that's drawn stays within the page, and the page within `--width`, is only tested.
+
 The other proofs begin after the text has been read into posts, and stop before anything is drawn
 or printed. These are only tested:
 - Reading the text, which debates are accepted or refused, and that a connection which is stated
@@ -103,10 +130,13 @@ or printed. These are only tested:
   - Each leg has a stud and nothing else does, and each card names just the brackets that it's in.
   - Each tip points at its card, or at a ring that's on the challenged line and no other.
   - Each line and bracket has its status's dashes, and no support has the color of a challenge.
+- That a fitted map keeps all of those rules, with its type sizes, its columns and each point below
+  what it bears on, and that one which already fits is unchanged (src/fitting.tests). How well it uses
+  its room, and how near a reply stays, are tested on chosen shapes.
 - That a saved map replaces the old file whole or not at all, and never replaces a debate, even one
   with mistakes.
-- That the rest of the program finishes, and how fast. It's run on debates of 3,000 points in eleven
-  awkward shapes.
+- That the rest of the program finishes, and how fast. It's run on debates of 3,000 points in twelve
+  awkward shapes, with and without `--width`, and each run has to end within ten seconds.
 
 Outside the step that works out the statuses, any index or sum that the compiler can't prove safe is
 checked at run time.

@@ -35,11 +35,15 @@ Width is FromText {
 
 // Draws a written debate as an SVG map that shows which points still stand. Reads standard input if
 // there's no FILE.
+//
+// With --width, cards move to lower rows until the page fits, and nothing is shrunk or left out.
+// Each shaded column still needs room for one card and its lines, so many proposals, or many lines
+// to one card, can force a refusal. That names the least width that works.
 data Options {
   file: cli.FileOrDash?,
   out: cli.File?,  // save to this file, in place of printing
   text: Bool,      // list the statuses as text, in place of the map
-  width: Width?,   // keep the map's page to at most this width
+  width: Width?,   // stack the map so that its page is at most this wide
 } where not text or width is none, "--width is for a map, so it can't go with --text"
 
 Options is cli.Cli { file as "FILE", out as "-o --out", width as "--width PIXELS" }

@@ -64,3 +64,5 @@ done
 
 expect_exit 0 "$PROGRAM" --help
 expect_text out usage
+expect_text out '--width PIXELS'
+expect_text out 'refusal'
