@@ -1,7 +1,9 @@
 # Notes
 
 ## Open questions about the spec
-None.
+- In a map that isn't stacked, the pluses of two brackets can touch, if each has a proposal as a
+  member and they share their only other one. Stacked maps keep theirs apart. Mending the others
+  would change maps that are meant to stay as they are without `--width`. Should it be mended?
 
 ## Rules that must always hold
 1. An objection counts against a point only while the objection itself stands.

@@ -31,8 +31,9 @@ fn Grid.depth(self) -> (Int, Int) {
 // Gives a lane one more column of room. Its last step gives it none, which unstacks it.
 data Step { lane: Size, room: Int? }
 
-// Returns every step from the narrowest grid to the flat one. Lanes first get the room that their
-// lines take anyway, and then more in proportion to their cards, so that they end about level.
+// Returns the steps from the narrowest grid toward the flat one. Lanes first get the room that
+// their lines take anyway, and then more in proportion to their cards, so that they end about
+// level.
 fn find_steps(flat: Grid, narrowest: Grid, widths: [Int]) -> List<Step> {
   var loads = List.filled(flat.plan.lanes.size, 0)
   for id, spot in flat.plan.spots {
@@ -50,7 +51,8 @@ fn find_steps(flat: Grid, narrowest: Grid, widths: [Int]) -> List<Step> {
     }
   }
 
-  keyed.sorted_by(each => each.0).map(each => each.1)
+  // The last step would leave no lane stacked, and the flat grid is known to be too wide.
+  keyed.sorted_by(each => each.0).map(each => each.1).first_items(keyed.size - 1)
 }
 
 fn after_steps(take rooms: List<Int?>, steps: [Step]) -> List<Int?> {

@@ -3,7 +3,7 @@
 import ./debate { Debate }
 import ./grid { Grid }
 import ./packing { Block, Packing }
-import ./plan { LaneKind }
+import ./plan { LaneKind, Plan }
 import ./ports { Ports, column_width, column_x }
 import ./risers { Riser }
 
@@ -37,8 +37,9 @@ table RunKind | height: Size {
   bracket     | 28
 }
 
-// Of two runs of a kind that overlap, the one of lower rank is drawn higher.
-data Run { gap: Size, kind: RunKind, left: Int, right: Int, rank: (Int, Int) }
+// Of two runs of a kind that overlap, the one of lower rank is drawn higher. No other run is level
+// with this one within `clearance` columns of its ends.
+data Run { gap: Size, kind: RunKind, left: Int, right: Int, rank: (Int, Int), clearance: Size = 0 }
 
 // This rank lets parallel lines turn without crossing each other.
 fn turn(gap: Size, kind: RunKind, upper_x: Int, lower_x: Int) -> Run {
@@ -62,7 +63,7 @@ fn bracket(gap: Size, left: Int, right: Int) -> Run {
 
 // Returns the run at the top of each riser, then the one at the foot of each connection, and then
 // that of each rung.
-fn find_runs(debate: Debate, risers: [Riser], ports: Ports) -> List<Run> {
+fn find_runs(debate: Debate, plan: Plan, risers: [Riser], ports: Ports) -> List<Run> {
   var runs = List<Run>(), ends = copy ports.feet
   for id, riser in risers {
     run = turn(riser.top_gap, :head, tip_x(debate, risers, ports, id), ports.risers[id])
@@ -84,7 +85,9 @@ fn find_runs(debate: Debate, risers: [Riser], ports: Ports) -> List<Run> {
     right = sorted[sorted.size - 1]
     runs.push(
       if debate.connections[id].sources.size > 1 {
-        bracket(gap, left, right)
+        // A stacked bracket often has its plus at an end, where it could touch the next bracket.
+        is_at_end = not left < ports.risers[id] < right and not plan.stacked_lanes.is_empty()
+        Run { ..bracket(gap, left, right), clearance: if is_at_end { 1 } else { 0 } }
       } else if ports.feet[id].first() is some(x) {
         turn(gap, :foot, ports.risers[id], x)
       } else {
@@ -108,8 +111,8 @@ data Levels { rows: List<Int>, runs: List<Int>, bottom: Int }
 // below each row a spacer in a spare column. A line that doesn't turn takes no room.
 fn find_levels(runs: [Run], row_heights: [Int], column_count: Size) -> Levels {
   var blocks = runs.map(run => Block {
-    first_layer: run.left / column_width,
-    last_layer: run.right / column_width,
+    first_layer: run.left / column_width - run.clearance,
+    last_layer: run.right / column_width + run.clearance,
     width: run.kind.height,
   })
 
@@ -230,7 +233,7 @@ pub fn Layout.of(debate: Debate, most_width: Int, card_height: fn(Size, Int) -> 
   }
 
   column_count = columns.count()
-  runs = find_runs(debate, upright, ports)
+  runs = find_runs(debate, plan, upright, ports)
   levels = find_levels(runs, row_heights, column_count)
   Layout {
     width: column_count * column_width,

@@ -371,3 +371,26 @@ test "a bushy debate fills its rows" {
   page = fitting.Page.of(fitting.map_within("proposal n0: P\n" + posts.join(""), 1920))
   expect Set.of(page.cards.map((_, card) => card.area.top.bits())).size <= 24
 }
+
+// Both brackets have e alone in their top row, so each has its plus at the end of its bar.
+test "two stacked brackets that meet above one card keep their pluses apart" {
+  sample = Sample.written("""
+    proposal d: D
+    point a: A
+      challenges f -> d with d + e
+      challenges e with c
+    point b: B
+    point c: C
+      challenges f
+    point e: E
+      challenges f
+      challenges d with g
+    point f: F
+      challenges d
+    point g: G
+    point h: H
+    """)
+  for width in 668..1428 by 100 {
+    _ = fitting.check(sample, fitting.map_within(sample.text(), width), width)
+  }
+}
