@@ -1,9 +1,9 @@
 # Notes
 
 ## Open questions about the spec
-- In a map that isn't stacked, the pluses of two brackets can touch, if each has a proposal as a
-  member and they share their only other one. Stacked maps keep theirs apart. Mending the others
-  would change maps that are meant to stay as they are without `--width`. Should it be mended?
+- Maps without `--width` are meant to stay as they were. One rare kind doesn't: where the pluses of two
+  brackets overlapped, so that they read as one, the brackets now take different heights. That puts
+  rule 6 first. Is that right?
 
 ## Rules that must always hold
 1. An objection counts against a point only while the objection itself stands.

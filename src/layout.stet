@@ -3,7 +3,7 @@
 import ./debate { Debate }
 import ./grid { Grid }
 import ./packing { Block, Packing }
-import ./plan { LaneKind, Plan }
+import ./plan { LaneKind }
 import ./ports { Ports, column_width, column_x }
 import ./risers { Riser }
 
@@ -11,6 +11,8 @@ import ./risers { Riser }
 const space_below_row = 18
 const space_above_row = 8
 const least_gap = 30
+
+pub const plus_radius = 8
 
 pub data Vertex { x: Int, y: Int }
 pub data Frame { x: Int, y: Int, width: Int, height: Int }
@@ -63,7 +65,7 @@ fn bracket(gap: Size, left: Int, right: Int) -> Run {
 
 // Returns the run at the top of each riser, then the one at the foot of each connection, and then
 // that of each rung.
-fn find_runs(debate: Debate, plan: Plan, risers: [Riser], ports: Ports) -> List<Run> {
+fn find_runs(debate: Debate, risers: [Riser], ports: Ports) -> List<Run> {
   var runs = List<Run>(), ends = copy ports.feet
   for id, riser in risers {
     run = turn(riser.top_gap, :head, tip_x(debate, risers, ports, id), ports.risers[id])
@@ -85,9 +87,7 @@ fn find_runs(debate: Debate, plan: Plan, risers: [Riser], ports: Ports) -> List<
     right = sorted[sorted.size - 1]
     runs.push(
       if debate.connections[id].sources.size > 1 {
-        // A stacked bracket often has its plus at an end, where it could touch the next bracket.
-        is_at_end = not left < ports.risers[id] < right and not plan.stacked_lanes.is_empty()
-        Run { ..bracket(gap, left, right), clearance: if is_at_end { 1 } else { 0 } }
+        bracket(gap, left, right)
       } else if ports.feet[id].first() is some(x) {
         turn(gap, :foot, ports.risers[id], x)
       } else {
@@ -157,6 +157,32 @@ fn find_levels(runs: [Run], row_heights: [Int], column_count: Size) -> Levels {
     ),
     bottom: highest[row_ids[row_heights.size]],
   }
+}
+
+data Plus { run: Size, gap: Size, x: Int }
+
+// Returns the pluses that are at one end of their bracket, where the next bracket may be close by.
+// They're in order along each gap.
+fn find_end_pluses(debate: Debate, ports: Ports, runs: [Run]) -> List<Plus> {
+  var pluses = List<Plus>()
+  for id, x in ports.risers[..debate.connections.size] {
+    run = ports.risers.size + id
+    Run { gap, kind, left, right, .. } = runs[run]
+    if kind == :bracket and not left < x < right { pluses.push(Plus { run, gap, x }) }
+  }
+
+  pluses.sorted_by(plus => (plus.gap, plus.x))
+}
+
+fn any_touch(pluses: [Plus], levels: Levels) -> Bool {
+  for at in 1..pluses.size {
+    (a, b) = (pluses[at - 1], pluses[at])
+    if max((a.x - b.x).abs(), (levels.runs[a.run] - levels.runs[b.run]).abs()) < 2 * plus_radius {
+      return true
+    }
+  }
+
+  false
 }
 
 // The height at which the lines from the cards below a run turn. With no run, it's their top.
@@ -233,8 +259,16 @@ pub fn Layout.of(debate: Debate, most_width: Int, card_height: fn(Size, Int) -> 
   }
 
   column_count = columns.count()
-  runs = find_runs(debate, plan, upright, ports)
-  levels = find_levels(runs, row_heights, column_count)
+  var runs = find_runs(debate, upright, ports)
+  var levels = find_levels(runs, row_heights, column_count)
+
+  // Stacked brackets often end in a plus. Others seldom do, and only move if two would touch.
+  pluses = find_end_pluses(debate, ports, runs)
+  if not plan.stacked_lanes.is_empty() or any_touch(pluses, levels) {
+    for plus in pluses { runs[plus.run].clearance = 1 }
+    levels = find_levels(runs, row_heights, column_count)
+  }
+
   Layout {
     width: column_count * column_width,
     height: levels.bottom,

@@ -394,3 +394,17 @@ test "two stacked brackets that meet above one card keep their pluses apart" {
     _ = fitting.check(sample, fitting.map_within(sample.text(), width), width)
   }
 }
+
+test "two brackets that share their only lower member keep their pluses apart" {
+  check_map(Sample.deep(1885838497).worded(1885838497))
+  check_map(Sample.written("""
+    proposal a: A
+      challenges a with d
+    proposal b: B
+      supports a
+      challenges a with d
+    point c: C
+      supports a
+    point d: D
+    """))
+}

@@ -1,6 +1,6 @@
 // Draws one connection. Its color and its tip show its stance, and its dashes show its status.
 import markup
-import ./layout { Vertex, Wire }
+import ./layout { Vertex, Wire, plus_radius }
 import ./posts { Stance }
 import ./standing { Status }
 
@@ -78,7 +78,7 @@ pub fn draw_marks(wire: Wire, look: Look) -> Html {
   if wire.branches.size > 1 {
     Vertex { x, y } = wire.stem[0]
     marks.push(
-      "<circle class='joint' cx='{x}' cy='{y}' r='8'/><path class='plus' d='M{x - 4} {y}h8m-4-4v8'/>"
+      "<circle class='joint' cx='{x}' cy='{y}' r='{plus_radius}'/><path class='plus' d='M{x - 4} {y}h8m-4-4v8'/>"
     )
     marks.append(wire.branches.map(leg => draw_stud(leg)))
   }
