@@ -181,7 +181,16 @@ fn Board.place_risers(edit self, packing: Packing) {
 
   @positions = packing.spread_within(wishes, @room(id => not first <= id < @first_edge()))
   by_column = List<Size>.filled_by(@blocks.size, id => id).sorted_by(id => (@middle(id), ties[id]))
-  @positions = Packing.of(@blocks, by_column).spread(@positions)
+  crowded = Packing.of(@blocks, by_column)
+  if @plan.stacked_lanes.is_empty() {
+    @positions = crowded.spread(@positions)
+    return
+  }
+
+  // A stacked map only grows if its lines can't make way for each other within its edges.
+  last = @blocks.size - 1
+  @positions[last] = max(@positions[last], crowded.push_right(List.filled(@blocks.size, 0))[last])
+  @positions = crowded.spread_within(@positions.map(position => some(position)), @room(_ => false))
 }
 
 // `ranks` has each point's place in the order from left to right.

@@ -408,3 +408,11 @@ test "two brackets that share their only lower member keep their pluses apart" {
     point d: D
     """))
 }
+
+// These all loop below the top row, and each wants the same few columns.
+test "lines that crowd one gap take no more width than they need" {
+  loops = List.filled_by(12, at => "challenges {"a + b -> ".repeat(at)}a with b\n").join("")
+  sample = Sample.written("proposal a: A\n{loops}proposal b: B\npoint c: C\npoint d: D")
+  expect fitting.least_width(sample.text()) <= 68 + 20 * (24 + 1) + 320 + 240
+  fitting.check_widths(sample, 128)
+}
