@@ -1,9 +1,10 @@
 # Notes
 
 ## Open questions about the spec
-- Maps without `--width` are meant to stay as they were. One rare kind doesn't: where the pluses of two
-  brackets overlapped, so that they read as one, the brackets now take different heights. That puts
-  rule 6 first. Is that right?
+- With `--first`, the other proposals are meant to follow in their usual order. That would break rule
+  12 when shared reasons link the named proposal to others, and an unlinked one is to their left. So
+  its linked proposals come with it: if the map has `a b c`, and `b` and `c` share a reason,
+  `--first c` gives `c b a`, and not `c a b`. That puts rule 12 first. Is that right?
 
 ## Rules that must always hold
 1. An objection counts against a point only while the objection itself stands.
@@ -26,8 +27,15 @@
 14. Fitting a map changes no status and breaks none of these rules. The proposals keep their order,
     each point keeps its shaded column, and a point that was below what it bears on stays below it.
 15. A map that already fits is the same, byte for byte, as without `--width`.
-16. A debate has one least width. Every smaller width is refused with that number, and it and every
-    larger one work. It's no more than each shaded column needs for one card across and its lines.
+16. A map has one least width, which may depend on `--first`. Every smaller width is refused with that
+    number, and it and every larger one work. It's no more than each shaded column needs for one card
+    across and its lines.
+17. The proposal that `--first` names is the leftmost on the map, with its shaded column, and the first
+    in the list.
+18. Choosing it changes no status, loses no point or line, and breaks none of these rules. The other
+    proposals keep their order, except on a map where rule 12 brings its linked ones ahead of the rest.
+19. A map or a list in which that proposal already comes first is the same, byte for byte, as without
+    `--first`.
 
 ## Other rules that a user would notice
 - A point that was given reasons is answered once all of them fail.
@@ -55,7 +63,8 @@
 - In a stacked column, short threads tend to come before long ones, whatever their order across the
   unstacked map. A row may be left part empty, so that a point's replies can come right below it.
 - A width is written in digits, and has no upper limit. A bad option is reported before a mistake in
-  the debate, and that before a width that's too small.
+  the debate, that before a `--first` that names no proposal, and that before a width that's too small.
+- Where the pluses of two brackets would overlap, the brackets take different heights.
 - On a card, a bracket's names go in name order. More than three partners, or more than three names
   in one part of its target, become the first two and a count, as in `b + c and 2 others`.
 - A ring marks the line that an objection challenges. In a tangle, another line may cross the diamond
