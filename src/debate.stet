@@ -374,6 +374,11 @@ pub fn Debate.new(thread: Thread) -> Debate {
 
 pub fn read(input: [u8]) -> Debate { Debate.new(posts.read(input)) }
 
+pub fn Debate.find_proposal(self, name: Str) -> Size? {
+  key = unicode.name_key(name)
+  @points.find_where(point => point.is_proposal and unicode.name_key(point.name) == key)
+}
+
 pub fn Debate.chain_of(self, id: Size) -> Chain {
   var chain: Chain = [], target = Target.connection(id)
   while target is :connection(next) {

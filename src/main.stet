@@ -44,9 +44,12 @@ data Options {
   out: cli.File?,  // save to this file, in place of printing
   text: Bool,      // list the statuses as text, in place of the map
   width: Width?,   // stack the map so that its page is at most this wide
+  first: Text?,    // put this proposal first in the list
 } where not text or width is none, "--width is for a map, so it can't go with --text"
 
-Options is cli.Cli { file as "FILE", out as "-o --out", width as "--width PIXELS" }
+Options is cli.Cli {
+  file as "FILE", out as "-o --out", width as "--width PIXELS", first as "--first NAME"
+}
 
 data Failure { exit_code: u8, message: Text }
 
@@ -68,6 +71,11 @@ fn write_output(out: Path?, output: Str) {
   io.save_or_print(out, add => add(output))
 }
 
+fn find_first(debate: Debate, name: Str) -> Size {
+  debate.find_proposal(name)
+    else fail Failure { exit_code: 2, message: "--first: no proposal is named '{name}'" }
+}
+
 fn draw_map(debate: Debate, outcome: Outcome, width: Width?) -> Text {
   svg.draw(debate, outcome, width?.pixels else Int.max_value()) catch TooNarrow(e) {
     fail Failure { exit_code: 2, message: "this map needs a width of at least {e.least_width}" }
@@ -87,9 +95,10 @@ fn run(options: Options) {
     fail Failure { exit_code: 1, message: "the debate has no points" }
   }
 
+  first = options.first.map(name => find_first(read, name))
   outcome = Outcome.of(read)
   output = if options.text {
-    report.write(read, outcome)
+    report.write(read, outcome, first)
   } else {
     draw_map(read, outcome, options.width)
   }

@@ -576,3 +576,91 @@ test "the width that a refusal names works, and so does each larger one" with sc
     }
   })
 }
+
+const studio = """
+  title: Where should the studio be?
+  proposal stay by Kenji: Stay and refit
+  proposal move by Ana: Move to the canal warehouse
+  proposal share by Noor: Share the printers' floor
+  point rent: The warehouse costs a third less.
+    supports move
+  point noise: The presses run all day.
+    challenges share
+  point near: We're near the station.
+    supports stay
+  """
+
+test "the named proposal comes first in the list" with scenarios {
+  listed = """
+    Where should the studio be?
+
+    Proposals
+    answered    share: answered by noise
+    standing    move
+    standing    stay
+
+    Points
+    standing    near
+    standing    noise
+    standing    rent
+
+    Connections
+    standing    near -> stay
+    standing    noise -> share
+    standing    rent -> move
+
+    """
+  with_tool(() => {
+    expect run_command("--text --first share", input: studio) == CommandResult { stdout: listed }
+  })
+}
+
+test "only the named proposal's line moves in a list" (
+  first: Name,
+  others: List<Name>,
+  moves: List<Move>,
+) with scenarios {
+  input = Sample.of(others + [first], moves).text()
+  with_tool(() => {
+    var lines = run_command("--text", input: input).stdout.lines().map(line => "{line}\n")
+    at = lines.find_where(line => line.cut(':').0.words().get(1) == first.name)
+      else panic("the proposal has no line")
+    moved = lines.remove(at)
+    lines.insert(1, moved)
+    expect run_command("--text --first {first.name}", input: input)
+      == CommandResult { stdout: lines.join("") }
+  })
+}
+
+test "the first proposal's name matches as it does in the debate" with scenarios {
+  (name, asked) = each(("Stay", "STAY"), ("Stay", "stay"), ("Über", "u\u{308}BER"))
+  with_tool(() => {
+    input = "proposal move: Move\nproposal {name}: Stay\nproposal share: Share\n"
+    expect run_command("--first {asked} --text", input: input) == CommandResult {
+      stdout: "Proposals\nstanding    {name}\nstanding    move\nstanding    share\n",
+    }
+  })
+}
+
+test "a name that no proposal has is refused, and no file is made or changed" with scenarios {
+  name = each("noise", "Stya", "sta")
+  with_tool(() => {
+    expect run_command("--first {name}{each("", " --text", " -o old", " -o new")}", input: studio)
+      == refusal(2, "--first: no proposal is named '{name}'")
+    expect read_file("old") == "An earlier map" and read_file("new") is none
+  })
+}
+
+test "an unknown first proposal is reported after a mistake, and before a small width"
+    with scenarios {
+  with_tool(() => {
+    input = "proposal move: Move\npoint rent: It costs less.\n  supports mvoe\n"
+    expect run_command("--first stay", input: input)
+      == refusal(1, "line 3: no point is named 'mvoe'")
+    expect run_command("--first stay", input: "") == refusal(1, "the debate has no points")
+    expect run_command(
+      "--first stya --width 1",
+      input: "proposal move: Move\nproposal stay: Stay\n",
+    ) == refusal(2, "--first: no proposal is named 'stya'")
+  })
+}

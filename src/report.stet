@@ -12,11 +12,13 @@ fn line(status: Status, name: Str, note: Text?) -> Text {
   if note is some(why) { "{start}: {why}\n" } else { "{start}\n" }
 }
 
-pub fn write(debate: Debate, outcome: Outcome) -> Text {
+// The points are in name order, except that the proposal `first` comes before the others.
+pub fn write(debate: Debate, outcome: Outcome, first: Size?) -> Text {
   var proposals = "", points = "", connections = ""
   for id, point in debate.points {
     edit lines = if point.is_proposal { proposals } else { points }
-    lines.add(line(outcome.points[id], point.name, outcome.point_note(debate, id)))
+    written = line(outcome.points[id], point.name, outcome.point_note(debate, id))
+    if first == id { lines.insert(0, written) } else { lines.add(written) }
   }
 
   for id, status in outcome.connections {
