@@ -8,18 +8,21 @@ import ./picture { Area, Element }
 import ./samples { Sample }
 import ./svg
 
-pub fn map_within(text: Str, width: Int) -> Text {
+pub fn map_within(text: Str, width: Int, first: Text? = none) -> Text {
   read = debate.read(text)
-  svg.draw(read, Outcome.of(read), width)
+  id = first.map(name => read.find_proposal(name) else panic("{name} isn't a proposal"))
+  svg.draw(read, Outcome.of(read), id, width)
 }
 
 // Returns the width that the refusal names, or none if the map is drawn.
-fn refusal(text: Str, width: Int) -> Int? {
-  _ = map_within(text, width) catch TooNarrow(e) { return e.least_width }
+fn refusal(text: Str, width: Int, first: Text?) -> Int? {
+  _ = map_within(text, width, first) catch TooNarrow(e) { return e.least_width }
   none
 }
 
-pub fn least_width(text: Str) -> Int { refusal(text, 1) else panic("no map is one pixel wide") }
+pub fn least_width(text: Str, first: Text? = none) -> Int {
+  refusal(text, 1, first) else panic("no map is one pixel wide")
+}
 
 pub data Seen { lane: Int?, area: Area, font_sizes: List<Text> }
 pub data Page { width: F64, height: F64, lanes: List<Text>, cards: Map<Text, Seen> }
@@ -93,7 +96,7 @@ pub fn check(sample: Sample, source: Str, width: Int) -> Page {
   fitted = Page.of(source)
   expect fitted.width <= F64(width)
 
-  unlimited = map_within(sample.text(), Int.max_value())
+  unlimited = map_within(sample.text(), Int.max_value(), sample.first)
   flat = Page.of(unlimited)
   check_same_map(sample, flat, fitted)
   if flat.width <= F64(width) { expect source == unlimited }
@@ -112,12 +115,12 @@ fn most_needed(sample: Sample, flat: Page) -> Int {
 // Tries the least width, and one that's this far from there to the width of the unstacked map.
 pub fn check_widths(sample: Sample, fraction: u8) {
   text = sample.text()
-  least = least_width(text)
-  flat = Page.of(map_within(text, Int.max_value()))
-  expect refusal(text, least - 1) == least and least <= most_needed(sample, flat)
+  least = least_width(text, sample.first)
+  flat = Page.of(map_within(text, Int.max_value(), sample.first))
+  expect refusal(text, least - 1, sample.first) == least and least <= most_needed(sample, flat)
 
   widest = flat.width.to_int() else panic("a page has a width")
   for width in [least, least + (widest - least) * Int(fraction) / 256] {
-    _ = check(sample, map_within(text, width), width)
+    _ = check(sample, map_within(text, width, sample.first), width)
   }
 }

@@ -100,20 +100,20 @@ fn card_widths(grid: Grid) -> List<Int> {
 fn no_room(plan: Plan) -> List<Int?> { List<Int?>.filled(plan.lanes.size, 0) }
 
 // The narrower of the flat grid and the one where each lane is one card across.
-pub spec fn least_width(debate: Debate) -> Int {
-  plan = Plan.of(debate)
+pub spec fn least_width(debate: Debate, first: Size?) -> Int {
+  plan = Plan.of(debate, first)
   ranks = order.ranks(debate, plan)
   flat = Grid.of(debate, plan, ranks)
   stacked = Stacker(debate, flat.plan, ranks, card_widths(flat)).plan(no_room(flat.plan))
   min(flat.width(), Grid.of(debate, stacked, ranks).width())
 }
 
-pub fn Grid.within(debate: Debate, most_width: Int) -> Grid {
+pub fn Grid.within(debate: Debate, first: Size?, most_width: Int) -> Grid {
   claim if succeeds { result.width() <= most_width }
-  claim fails == (most_width < least_width(debate))
-  claim if fails TooNarrow { least_width: named } { named == least_width(debate) }
+  claim fails == (most_width < least_width(debate, first))
+  claim if fails TooNarrow { least_width: named } { named == least_width(debate, first) }
 
-  plan = Plan.of(debate)
+  plan = Plan.of(debate, first)
   ranks = order.ranks(debate, plan)
   flat = Grid.of(debate, plan, ranks)
   if flat.width() <= most_width { return flat }

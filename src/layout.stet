@@ -245,10 +245,15 @@ fn find_wires(
 }
 
 // `card_height` is given a point and the width of its card. A row is as tall as its tallest card.
-pub fn Layout.of(debate: Debate, most_width: Int, card_height: fn(Size, Int) -> Int) -> Layout {
+pub fn Layout.of(
+  debate: Debate,
+  first: Size?,
+  most_width: Int,
+  card_height: fn(Size, Int) -> Int,
+) -> Layout {
   claim if succeeds { result.width <= most_width }
 
-  Grid { plan, risers: upright, columns } = Grid.within(debate, most_width)
+  Grid { plan, risers: upright, columns } = Grid.within(debate, first, most_width)
   ports = Ports.of(debate, plan, upright, columns)
 
   widths = columns.cards.map(card => (card.last - card.first) * column_width)

@@ -110,7 +110,7 @@ fn check_wires(debate: Debate, layout: Layout) {
 
 fn check_layout(text: Str) {
   read = debate.read(text)
-  layout = Layout.of(read, Int.max_value(), (id, _) => 60 + id % 3 * 20)
+  layout = Layout.of(read, none, Int.max_value(), (id, _) => 60 + id % 3 * 20)
   check_cards(read, layout)
   check_shared_points(read, layout)
   check_wires(read, layout)

@@ -13,10 +13,16 @@ type Chains {
   across: graph.UnionFind = graph.UnionFind.new(),
 }
 
-fn Chains.new(count: Size, links: [(Size, Size)]) -> Chains {
-  var linked = graph.UnionFind.new(), clusters = List.filled(count, Cluster {})
+// Returns each number's cluster.
+fn find_clusters(count: Size, links: [(Size, Size)]) -> List<Size> {
+  var linked = graph.UnionFind.new()
   for (a, b) in links { _ = linked.union(a, b) }
-  cluster_of = linked.labels(count)
+  linked.labels(count)
+}
+
+fn Chains.new(count: Size, links: [(Size, Size)]) -> Chains {
+  var clusters = List.filled(count, Cluster {})
+  cluster_of = find_clusters(count, links)
   for id in cluster_of { clusters[id].chain_count += 1 }
   Chains { cluster_of, clusters, neighbors: List.filled(count, List<Size>()) }
 }
@@ -97,3 +103,13 @@ test "each number appears once" (pairs: List<(u8, u8)>) {
   row = line_up(5, pairs.map(((a, b)) => (Size(a % 5), Size(b % 5))))
   expect row.sorted() == [0, 1, 2, 3, 4]
 }
+
+// Moves `first` to the front of a row that `line_up` made. The rest of its cluster comes next, so
+// that it stays together. Otherwise the numbers keep their order.
+pub fn bring_to_front(row: [Size], first: Size, links: [(Size, Size)]) -> List<Size> {
+  cluster_of = find_clusters(row.size, links)
+  row.sorted_by(item => (item != first, cluster_of[item] != cluster_of[first]))
+}
+
+expect bring_to_front([1, 0, 3, 2], 3, links: []) == [3, 1, 0, 2]
+expect bring_to_front([0, 3, 2, 1, 4], 2, links: [(1, 2), (1, 3)]) == [2, 3, 1, 0, 4]

@@ -44,7 +44,7 @@ data Options {
   out: cli.File?,  // save to this file, in place of printing
   text: Bool,      // list the statuses as text, in place of the map
   width: Width?,   // stack the map so that its page is at most this wide
-  first: Text?,    // put this proposal first in the list
+  first: Text?,    // put this proposal leftmost on the map, or first in the list
 } where not text or width is none, "--width is for a map, so it can't go with --text"
 
 Options is cli.Cli {
@@ -76,8 +76,8 @@ fn find_first(debate: Debate, name: Str) -> Size {
     else fail Failure { exit_code: 2, message: "--first: no proposal is named '{name}'" }
 }
 
-fn draw_map(debate: Debate, outcome: Outcome, width: Width?) -> Text {
-  svg.draw(debate, outcome, width?.pixels else Int.max_value()) catch TooNarrow(e) {
+fn draw_map(debate: Debate, outcome: Outcome, first: Size?, width: Width?) -> Text {
+  svg.draw(debate, outcome, first, width?.pixels else Int.max_value()) catch TooNarrow(e) {
     fail Failure { exit_code: 2, message: "this map needs a width of at least {e.least_width}" }
   }
 }
@@ -100,7 +100,7 @@ fn run(options: Options) {
   output = if options.text {
     report.write(read, outcome, first)
   } else {
-    draw_map(read, outcome, options.width)
+    draw_map(read, outcome, first, options.width)
   }
 
   write_output(options.out?.path(), output) catch io.Error(e) {

@@ -664,3 +664,48 @@ test "an unknown first proposal is reported after a mistake, and before a small 
     ) == refusal(2, "--first: no proposal is named 'stya'")
   })
 }
+
+test "the named proposal is leftmost on the map, with its column" with scenarios {
+  with_tool(() => {
+    write_file("in.debate", studio)
+    expect run_command("in.debate --first stay -o map.svg") == CommandResult {}
+    map = read_file("map.svg") else panic("the map wasn't saved")
+    map_rules.check(Sample { ..Sample.written(studio), first: "stay" }, map)
+    expect are_left_to_right(map, ["stay", "move", "share"])
+    expect are_left_to_right(map, ["near", "rent", "noise"])
+  })
+}
+
+test "the named proposal brings along those that share a reason with it" with scenarios {
+  with_tool(() => {
+    input = typefaces + "point cheap: Neither takes a year.\nsupports licence\nsupports open"
+    expect are_left_to_right(saved_map(input), ["custom", "licence", "cheap", "open"])
+    map = run_command("--first open", input: input).stdout
+    expect are_left_to_right(map, ["open", "cheap", "licence", "custom"])
+  })
+}
+
+test "the named proposal is leftmost on a fitted map" with scenarios {
+  input = """
+    proposal move: Move to the canal warehouse
+    proposal stay: Stay and refit
+    point rent: The warehouse costs a third less.
+      supports move with lease
+    point lease: We can end our lease in June.
+    point heating: Heating it would eat the saving.
+      challenges rent + lease -> move
+    point light: It has north light.
+      supports move
+    point near: We're near the station.
+      supports stay
+    point known: Clients know the address.
+      supports stay
+    """
+  with_tool(() => {
+    write_file("in.debate", input)
+    expect run_command("in.debate --first stay --width 1000 -o map.svg") == CommandResult {}
+    map = read_file("map.svg") else panic("the map wasn't saved")
+    _ = fitting.check(Sample { ..Sample.written(input), first: "stay" }, map, 1000)
+    expect are_left_to_right(map, ["stay", "move"])
+  })
+}

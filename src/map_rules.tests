@@ -143,6 +143,14 @@ fn check_proposals(sample: Sample, cards: Map<Text, Area>) {
   check_linked(sample.proposals, shared, cards)
 }
 
+// The chosen proposal is in the leftmost lane, and wholly to the left of every other proposal.
+fn check_first(sample: Sample, map: Element, cards: Map<Text, Area>) {
+  first = sample.first else return
+  expect sample.proposals.all(name => name == first or cards[first].right < cards[name].left)
+  lanes = map.all_of("lane").sorted_by(lane => lane.area().left)
+  expect lanes[0].has_class("proposal") and lanes[0].area().encloses(cards[first])
+}
+
 fn stretches(stroke: [Place]) -> List<Area> {
   List.filled_by(stroke.size - 1, at => {
     expect (stroke[at].x == stroke[at + 1].x) != (stroke[at].y == stroke[at + 1].y)
@@ -375,6 +383,7 @@ pub fn check(sample: Sample, source: Str) {
   cards = check_cards(sample, statuses, map)
   check_lanes(map, cards)
   check_proposals(sample, cards)
+  check_first(sample, map, cards)
   check_arrows(sample, statuses, map, cards)
   check_looks(page, map)
   check_legend_entries(page.only("legend"))

@@ -2,7 +2,7 @@
 // that bear on it alone. A point that bears on several goes in a lane between theirs.
 import graph
 import ./debate { Debate }
-import ./line_up { line_up }
+import ./line_up { bring_to_front, line_up }
 
 pub type LaneKind = proposal | shared | other
 
@@ -89,8 +89,13 @@ fn find_reaches(proposals: [Size], subjects: [Subjects], groups: [List<Int>]) ->
 }
 
 // Keeps together the proposals that shared reasons link. Within that, it puts those that share the
-// most points next to each other.
-fn order_proposals(debate: Debate, subjects: [Subjects], groups: [List<Int>]) -> List<Size> {
+// most points next to each other. Then `first` moves to the left, with those it's linked to.
+fn order_proposals(
+  debate: Debate,
+  first: Size?,
+  subjects: [Subjects],
+  groups: [List<Int>],
+) -> List<Size> {
   var places = Map<Size, Size>()
   for id, point in debate.points {
     if point.is_proposal { places[id] = places.size }
@@ -105,7 +110,9 @@ fn order_proposals(debate: Debate, subjects: [Subjects], groups: [List<Int>]) ->
   by_name = places.keys()
   pairs = find_reaches(by_name, subjects, groups)
     .filter_map(reach => reach.map(each => (each.first, each.last)))
-  line_up(by_name.size, pairs, links).map(place => by_name[place])
+  var row = line_up(by_name.size, pairs, links)
+  if first is some(id) { row = bring_to_front(row, places[id], links) }
+  row.map(place => by_name[place])
 }
 
 // Returns a lane's kind, after a number that sorts the lanes from left to right.
@@ -114,10 +121,11 @@ fn lane_for(reach: Reach?, proposal_count: Size) -> (Int, LaneKind) {
   if first == last { (2 * first, :proposal) } else { ((first + last) / 2 * 2 + 1, :shared) }
 }
 
-pub fn Plan.of(debate: Debate) -> Plan {
+// `first` is a proposal that has to be the leftmost.
+pub fn Plan.of(debate: Debate, first: Size? = none) -> Plan {
   subjects = find_subjects(debate)
   groups = find_groups(debate, subjects)
-  proposals = order_proposals(debate, subjects, groups)
+  proposals = order_proposals(debate, first, subjects, groups)
   chosen = find_reaches(proposals, subjects, groups).map(reach => lane_for(reach, proposals.size))
   lanes = Set.of(chosen).keys().sorted_by(lane => lane.0)
 

@@ -31,6 +31,8 @@ pub data Sample {
   proposals: List<Text>,
   links: List<Link>,
   title: Text? = none,
+  // The proposal that --first names.
+  first: Text? = none,
   // These are by name. A point that's left out has no author, and a short text.
   authors: Map<Text, Text> = Map(),
   texts: Map<Text, Text> = Map(),

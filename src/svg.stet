@@ -51,11 +51,19 @@ fn draw_wires(debate: Debate, outcome: Outcome, layout: Layout) -> Html {
   "{lines}{marks}"
 }
 
-// Fails with the least width of page that would do, if that's more than `most_width`.
-pub fn draw(debate: Debate, outcome: Outcome, most_width: Int = Int.max_value()) -> Text {
-  // A debate has one least width. Every smaller one is refused with it, and no other is refused.
-  claim fails == (most_width < grid.least_width(debate) + 2 * margin)
-  claim if fails TooNarrow { least_width: named } { named == grid.least_width(debate) + 2 * margin }
+// Puts the proposal `first` leftmost. Fails with the least width of page that would do, if that's
+// more than `most_width`.
+pub fn draw(
+  debate: Debate,
+  outcome: Outcome,
+  first: Size? = none,
+  most_width: Int = Int.max_value(),
+) -> Text {
+  // A map has one least width. Every smaller one is refused with it, and no other is refused.
+  claim fails == (most_width < grid.least_width(debate, first) + 2 * margin)
+  claim if fails TooNarrow { least_width: named } {
+    named == grid.least_width(debate, first) + 2 * margin
+  }
 
   memberships = naming.memberships(debate)
   cards = List.filled_by(debate.points.size, id => Card {
@@ -67,6 +75,7 @@ pub fn draw(debate: Debate, outcome: Outcome, most_width: Int = Int.max_value())
 
   layout = Layout.of(
     debate,
+    first,
     most_width - 2 * margin,
     (id, width) => cards[id].height(width),
   ) catch e {
