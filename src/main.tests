@@ -709,3 +709,18 @@ test "the named proposal is leftmost on a fitted map" with scenarios {
     expect are_left_to_right(map, ["stay", "move"])
   })
 }
+
+// With d first, x and y take one shaded column in place of two.
+test "a refusal names the least width of the map with that proposal first" with scenarios {
+  input = "proposal a: A\nproposal b: B\nproposal c: C\nproposal d: D\n"
+    + "point x: X\nchallenges a\nchallenges d\npoint y: Y\nsupports a\nsupports b"
+  with_tool(() => {
+    expect run_command("--width 1627", input: input)
+      == refusal(2, "this map needs a width of at least 1828")
+    expect run_command("--first d --width 1627", input: input)
+      == refusal(2, "this map needs a width of at least 1628")
+    map = run_command("--first d --width 1628", input: input).stdout
+    page = fitting.check(Sample { ..Sample.written(input), first: "d" }, map, 1628)
+    expect page.cards["x"].lane == page.cards["y"].lane
+  })
+}

@@ -219,6 +219,26 @@ pub fn Sample.expected_statuses(self) -> Map<Text, Text> {
   Map.of_pairs(values.map((name, value) => (name, words[value])))
 }
 
+// Returns this proposal, and those that shared reasons link to it, directly or through each other.
+pub fn Sample.linked_proposals(self, proposal: Text) -> Set<Text> {
+  supported = @names.filter(name => not @proposals.has(name)).map(name => {
+    Set.of(
+      @links
+        .filter(link => link.is_support and link.sources.has(name) and @proposals.has(link.target))
+        .map(link => link.target)
+    )
+  })
+
+  var linked = Set.of([proposal])
+  for _ in @proposals {
+    for more in supported {
+      if linked.has_any(more) { linked.add_all(more) }
+    }
+  }
+
+  linked
+}
+
 // A note names up to three, and otherwise two and a count.
 fn briefly(names: [Text], between: Str = ", ") -> Text {
   if names is [a, b, _, _, ..] {

@@ -1,5 +1,6 @@
 import random
 import ./fitting
+import ./leading
 import ./legibility
 import ./map_rules
 import ./picture { Area }
@@ -415,4 +416,36 @@ test "lines that crowd one gap take no more width than they need" {
   sample = Sample.written("proposal a: A\n{loops}proposal b: B\npoint c: C\npoint d: D")
   expect fitting.least_width(sample.text()) <= 68 + 20 * (24 + 1) + 320 + 240
   fitting.check_widths(sample, 128)
+}
+
+test "any proposal of a small debate can come first" (proposals: List<Name>, moves: List<Move>) {
+  leading.check_each(Sample.of(proposals, moves))
+}
+
+test "any proposal of a deep debate can come first" (seed: u32) {
+  leading.check_each(Sample.deep(seed))
+}
+
+test "any proposal can come first when points each bear on several" (seed: u32) {
+  leading.check_each(weighing(seed))
+}
+
+fn with_any_first(sample: Sample, seed: u32) -> Sample {
+  var rng = random.new(seed)
+  Sample { ..sample, first: rng.choice(sample.proposals) }
+}
+
+test "a map with a chosen first proposal keeps the rules when it's fitted" (
+  seed: u32,
+  choice: u32,
+) {
+  for sample in [Sample.deep(seed), weighing(seed)] {
+    fitting.check_widths(with_any_first(sample, choice), u8.wrap(seed *% 157))
+  }
+}
+
+test "the same posts in any order give the same map for a first proposal" (seed: u32, choice: u32) {
+  sample = with_any_first(weighing(seed), choice)
+  expect fitting.map_within(sample.reposted(seed), Int.max_value(), sample.first)
+    == fitting.map_within(sample.text(), Int.max_value(), sample.first)
 }
