@@ -375,6 +375,10 @@ pub fn Debate.new(thread: Thread) -> Debate {
 pub fn read(input: [u8]) -> Debate { Debate.new(posts.read(input)) }
 
 pub fn Debate.find_proposal(self, name: Str) -> Size? {
+  claim (result is not none)
+    == any id, point in @points { point.is_proposal and @is_called(id, name) }
+  claim if result is some(id) { @is_called(id, name) and @points[id].is_proposal }
+
   key = unicode.name_key(name)
   @points.find_where(point => point.is_proposal and unicode.name_key(point.name) == key)
 }

@@ -107,6 +107,9 @@ test "each number appears once" (pairs: List<(u8, u8)>) {
 // Moves `first` to the front of a row that `line_up` made. The rest of its cluster comes next, so
 // that it stays together. Otherwise the numbers keep their order.
 pub fn bring_to_front(row: [Size], first: Size, links: [(Size, Size)]) -> List<Size> {
+  claim if row.has(first) { result.first() == first }
+  claim is_permutation(result, row)
+
   cluster_of = find_clusters(row.size, links)
   row.sorted_by(item => (item != first, cluster_of[item] != cluster_of[first]))
 }
