@@ -32,19 +32,22 @@ def draw(debate, expected, *options):
     assert sorted(card.get("id") for card in cards) == sorted(f"point-n{n}" for n in range(SIZE))
     statuses = collections.Counter(card.get("class").split()[1] for card in cards)
     assert statuses == expected, (options, statuses)
+    if "--first" in options:
+        leftmost = min(cards, key=lambda card: int(re.search(r"\d+", card.get("transform"))[0]))
+        assert leftmost.get("id") == f"point-{options[options.index('--first') + 1]}", options
     return int(page.get("width"))
 
 
-def check(shape, lines_of, **expected):
+def check(shape, lines_of, *options, **expected):
     print(f"{shape}:", end="")
     debate = "".join(f"{lines_of(n)}\n" for n in range(SIZE)).encode()
-    widest = draw(debate, expected)
+    widest = draw(debate, expected, *options)
 
-    refusal = run(debate, "--width", "1")
+    refusal = run(debate, *options, "--width", "1")
     assert refusal.returncode == 2 and not refusal.stdout, refusal.stderr
     least = int(re.search(rb"needs a width of at least (\d+)", refusal.stderr)[1])
     for width in least, least + 1000, (least + widest) // 2:
-        assert draw(debate, expected, "--width", str(width)) <= width
+        assert draw(debate, expected, *options, "--width", str(width)) <= width
     print()
 
 
@@ -73,13 +76,15 @@ check(
     standing=SIZE,
 )
 check("a circle", lambda n: f"point n{n}: P\nchallenges n{(n + 1) % SIZE}", unresolved=SIZE)
-check(
-    "many proposals",
-    lambda n: f"proposal n{n}: P"
-    if n < HALF
-    else f"point n{n}: R\nsupports n{n - HALF}\nsupports n{n * 7 % HALF}",
-    standing=SIZE,
-)
+for options in [], ["--first", f"n{HALF - 1}"]:
+    check(
+        " ".join(["many proposals", *options]),
+        lambda n: f"proposal n{n}: P"
+        if n < HALF
+        else f"point n{n}: R\nsupports n{n - HALF}\nsupports n{n * 7 % HALF}",
+        *options,
+        standing=SIZE,
+    )
 check(
     "one reason for every other proposal",
     lambda n: f"proposal n{n}: P"
