@@ -8,10 +8,12 @@ get a bracket, and an objection to a connection ends on that connection's line.
     tmp/argmap examples/showcase.debate -o tmp/map.svg
     tmp/argmap examples/showcase.debate --text        # lists the statuses instead
     tmp/argmap examples/museum.debate --width 1920 -o tmp/map.svg   # fits it to a screen
+    tmp/argmap examples/museum.debate --first open -o tmp/map.svg   # begins with that proposal
 
 It reads standard input if there's no file, and prints if there's no `-o`. It exits with 1 for a
-mistake in the debate, with 2 for a wrong option, a width that's too small, input that it can't read
-or an output that would replace a debate, and with 3 if it can't write the output.
+mistake in the debate, with 2 for a wrong option, a `--first` that names no proposal, a width that's
+too small, input that it can't read or an output that would replace a debate, and with 3 if it can't
+write the output.
 
 ## Writing a debate
 
@@ -63,6 +65,20 @@ member, and that card names the bracket in small print, as in `supports move wit
 The first letter of the title or of a point's text decides which side it's set from. If that letter
 is Arabic or Hebrew, all its lines are set from the right. Everything else is set from the left.
 
+## Choosing which proposal comes first
+
+`--first NAME` gives that proposal the leftmost place in the top row, with its shaded column. The
+others follow in their usual order, except that those which shared reasons link to it come next, so
+that no unrelated proposal parts them. If the map has `a b c`, `--first c` gives `c a b`, or `c b a` if
+`b` and `c` alone share a reason. With `--text`, its line comes first under "Proposals", and no other
+line moves. A map or a list that it already leads is unchanged.
+
+The name matches whatever its case. Write one that begins with a dash as `--first=-name`. If no
+proposal has that name, even if an ordinary point does, nothing is printed or saved.
+
+With `--width`, this is the map that's fitted. Its least width may differ from the usual map's, since
+shared points are placed between their proposals in the new order.
+
 ## Fitting a screen or a page
 
 `--width PIXELS` keeps the whole page to at most that width, and lets it grow downward. It takes a
@@ -105,10 +121,15 @@ Proved of saving (src/main.stet):
   from another file is only tested.
 
 Proved of fitting, whenever the drawing finishes (src/svg.stet, src/layout.stet, src/grid.stet):
-- A debate has one least width. Every smaller width is refused with that number, and no other width
-  is refused. That it's no larger than it should be is only tested.
+- A map has one least width, with or without `--first`. Every smaller width is refused with that
+  number, and no other width is refused. That it's no larger than it should be is only tested.
 - The width that's worked out for the shaded columns is never more than the page's margins leave.
   That all that's drawn stays within the page, and the page within `--width`, is only tested.
+
+Proved of `--first` (src/debate.stet, src/line_up.stet):
+- Looking up a name finds the proposal that has it, and finds nothing if no proposal does.
+- Given a row of proposals that has the chosen one, reordering it puts that one first, and loses or
+  repeats none. Making that row, and drawing the map from it, are only tested.
 
 The other proofs begin after the text has been read into posts, and stop before anything is drawn
 or printed. These are only tested:
@@ -133,10 +154,14 @@ or printed. These are only tested:
 - That a fitted map keeps all of those rules, with its type sizes, its columns and each point below
   what it bears on, and that one which already fits is unchanged (src/fitting.tests). How well it uses
   its room, and how near a reply stays, are tested on chosen shapes.
+- That the proposal which `--first` names is leftmost on the map and first in the list, with the others
+  in the order above, and that one which already leads changes nothing. Each proposal of a generated
+  debate is tried, and its map has to keep all of the picture's rules (src/leading.tests).
 - That a saved map replaces the old file whole or not at all, and never replaces a debate, even one
   with mistakes.
 - That the rest of the program finishes, and how fast. It's run on debates of 3,000 points in twelve
-  awkward shapes, with and without `--width`, and each run has to end within ten seconds.
+  awkward shapes, with and without `--width`, and on one with `--first`. Each run has to end within
+  ten seconds.
 
 Outside the step that works out the statuses, any index or sum that the compiler can't prove safe is
 checked at run time.

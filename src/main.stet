@@ -39,6 +39,9 @@ Width is FromText {
 // With --width, cards move to lower rows until the page fits, and nothing is shrunk or left out.
 // Each shaded column still needs room for one card and its lines, so many proposals, or many lines
 // to one card, can force a refusal. That names the least width that works.
+//
+// With --first, that proposal leads, and the others follow in their usual order. On a map, those
+// that shared reasons link to it come next, so that they stay together. NAME can be in any case.
 data Options {
   file: cli.FileOrDash?,
   out: cli.File?,  // save to this file, in place of printing

@@ -66,3 +66,4 @@ expect_exit 0 "$PROGRAM" --help
 expect_text out usage
 expect_text out '--width PIXELS'
 expect_text out 'refusal'
+expect_text out '--first NAME'
