@@ -104,38 +104,37 @@ width work. These can force a refusal:
 Proved of joining the posts, whenever they're accepted (src/debate.stet):
 - Each post becomes one point, with its own name, author and text.
 - The connections are just those that the posts state, with the same sources, stance and target.
-- Each connection is listed once under its target, as a reason or an objection as its stance says,
-  and nothing else is.
+- Each connection is counted for or against its own target, as it was posted, and no other.
 
 Proved of the statuses, for any debate once it's joined (src/outcome.stet, src/fairness.stet):
 - Every point and connection gets exactly the status that the rules above give it. So an objection
   counts only while it stands, and joint reasons fail together.
-- A circle that the rest of the debate doesn't settle stays unresolved. All that's decided is so in
-  every reading that keeps the rules.
+- A circle that the rest of the debate doesn't settle stays unresolved. Nothing is called standing or
+  answered unless the rules leave no other choice.
 - The order of the points and connections changes no status.
 - Nothing is answered unless there's an objection somewhere.
 - Working them out always finishes, and can't crash unless memory runs out.
 
 Proved of saving (src/main.stet):
-- A file is only written after it has been looked at and no debate was found in it. Telling a debate
-  from another file is only tested.
+- A file is checked for a debate before it's written, and is left alone if one is found. The check
+  itself is only tested, and it can miss a debate (see below).
 
 Proved of fitting, whenever the drawing finishes (src/svg.stet, src/layout.stet, src/grid.stet):
 - A map has one least width, with or without `--first`. Every smaller width is refused with that
   number, and no other width is refused. That it's no larger than it should be is only tested.
-- The width that's worked out for the shaded columns is never more than the page's margins leave.
-  That all that's drawn stays within the page, and the page within `--width`, is only tested.
+- The room that's set aside for the shaded columns and the margins is never more than `--width`. That
+  the page, and all that's drawn on it, stays within that width is only tested.
 
 Proved of `--first` (src/debate.stet, src/line_up.stet):
-- Looking up a name finds the proposal that has it, and finds nothing if no proposal does.
-- Given a row of proposals that has the chosen one, reordering it puts that one first, and loses or
-  repeats none. Making that row, and drawing the map from it, are only tested.
+- The name finds the proposal that has it, or nothing if no proposal does.
+- The step that moves it to the front of the proposals does so, and loses or repeats none of them.
+  That the map and the list then show it first is only tested.
 
-The other proofs begin after the text has been read into posts, and stop before anything is drawn
-or printed. These are only tested:
-- Reading the text, which debates are accepted or refused, and that a connection which is stated
-  twice appears once.
-- That commenting out a post's first line never gives its connections to another point.
+No proof covers reading the text, or what the finished map or list shows. These are only tested:
+- Reading the text and the options, which debates are accepted or refused, and that a connection
+  which is stated twice appears once.
+- That commenting out a post's first line never gives its connections to another point. If that line
+  has a mistake in it, it's an ordinary comment, and the connections do go to the point above.
 - That the map and the list show the right statuses, and the notes that say why. Generated debates
   are compared with a separate model of the rules.
 - That the same posts in any order give the same debate, and the same map byte for byte.
@@ -157,8 +156,9 @@ or printed. These are only tested:
 - That the proposal which `--first` names is leftmost on the map and first in the list, with the others
   in the order above, and that one which already leads changes nothing. Each proposal of a generated
   debate is tried, and its map has to keep all of the picture's rules (src/leading.tests).
-- That a saved map replaces the old file whole or not at all, and never replaces a debate, even one
-  with mistakes.
+- That a saved map replaces the old file whole or not at all, and never replaces a debate in which
+  at least one post's first line can be read. A debate that's saved as UTF-16, or that has a mistake
+  in every such line, is replaced without warning.
 - That the rest of the program finishes, and how fast. It's run on debates of 3,000 points in twelve
   awkward shapes, with and without `--width`, and on one with `--first`. Each run has to end within
   ten seconds.
