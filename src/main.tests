@@ -304,6 +304,39 @@ test "saving doesn't replace another debate" with scenarios {
   })
 }
 
+const move_debate =
+  "proposal move: Move to the warehouse\npoint rent: It costs less.\n  supports move\n"
+
+fn as_utf16(text: Str) -> List<u8> {
+  var encoded = List<u8>()
+  for unit in "\u{feff}{text}".to_utf16() { encoded.put_le16(unit) }
+  encoded
+}
+
+fn check_spared(written: [u8]) {
+  write_file("team.debate", written)
+  run = run_command("in{each("", " --text")} -o team.debate")
+  expect read_file_bytes("team.debate") == written
+  expect run.exit_code == 2 and run.stdout == ""
+  expect run.stderr.contains("would overwrite") and run.stderr.contains("team.debate")
+}
+
+test "saving doesn't replace a debate in which no post can be read" with scenarios {
+  files: List<List<u8>> = [
+    concat(["Proposal move: Move\npoint rent:It costs less.\n  supports move\n"]),
+    concat([
+      "title: Should we stay?\n# proposal stay: Stay and refit\n",
+      "# point near: We are near the station.\n#   supports stay\n",
+    ]),
+    concat([move_debate.lines().map(line => "> {line}\n").join("")]),
+    as_utf16(move_debate),
+    // This is "да: Да" in CP1251.
+    concat(["proposal ", [0xe4, 0xe0], ": ", [0xc4, 0xe0], "\n"]),
+  ]
+
+  with_tool(() => check_spared(files[each(0..files.size)]))
+}
+
 // How the posts in a file can reach the program.
 type Route = named | piped | reordered | with_more_posts | mistake_left_out
 
