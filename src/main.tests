@@ -1,4 +1,5 @@
 // These tests run the real main on a simulated machine.
+import random
 import tasks
 import server/scenarios {
   CommandResult, check_all_or_nothing, read_file, read_file_bytes, run_command, start_command,
@@ -315,7 +316,7 @@ fn as_utf16(text: Str) -> List<u8> {
 
 fn check_spared(written: [u8]) {
   write_file("team.debate", written)
-  run = run_command("in{each("", " --text")} -o team.debate")
+  run = run_command("in --text -o team.debate")
   expect read_file_bytes("team.debate") == written
   expect run.exit_code == 2 and run.stdout == ""
   expect run.stderr.contains("would overwrite") and run.stderr.contains("team.debate")
@@ -335,6 +336,64 @@ test "saving doesn't replace a debate in which no post can be read" with scenari
   ]
 
   with_tool(() => check_spared(files[each(0..files.size)]))
+}
+
+test "no file of other bytes is replaced" (first: u8, rest: List<u8>) with scenarios {
+  with_tool(() => check_spared(concat([[first], rest])))
+}
+
+// Returns each kind of file that the program saves for this debate.
+fn outputs_for(sample: Sample) -> List<Text> {
+  ["", "--width {fitting.least_width(sample.text())}", "--text"].map(
+    options => run_command(options, input: sample.text()).stdout
+  )
+}
+
+// What may come before and after each line of a debate, and hide its posts.
+const disguises: List<(Text, Text)> = [
+  ("", "\n"),
+  ("# ", "\n"),
+  ("> ", "\r\n"),
+  ("\u{200f}", "\u{2028}"),
+  ("<p>", "</p>\n"),
+  ("<!-- ", " -->\n"),
+  ("standing    ", "\n"),
+  ("answered    a: ", "\n"),
+  ("", "\n\n"),
+]
+
+test "a debate is never replaced, however it's written, even inside a map or a list" (seed: u32)
+    with scenarios {
+  sample = Sample.deep(seed).worded(seed)
+  var rng = random.new(seed)
+  with_tool(() => {
+    outputs = outputs_for(sample)
+    for (before, after) in disguises {
+      written = sample.text().lines().map(line => "{before}{line}{after}").join("")
+      check_spared(written)
+      check_spared(as_utf16(written))
+
+      lines = outputs[rng.below(outputs.size)].lines().map(line => "{line}\n")
+      for at in [0, rng.below(lines.size), lines.size] {
+        check_spared(lines[..at].join("") + written + lines[at..].join(""))
+      }
+    }
+  })
+}
+
+fn check_replaced(written: Str) {
+  write_file("saved", written)
+  expect run_command("in --text -o saved") == CommandResult {}
+  expect read_file("saved") == lease_report
+}
+
+test "whatever the program saved is replaced" (proposals: List<Name>, moves: List<Move>, seed: u32)
+    with scenarios {
+  with_tool(() => {
+    for sample in [Sample.of(proposals, moves), Sample.deep(seed).worded(seed)] {
+      for output in outputs_for(sample) { check_replaced(output) }
+    }
+  })
 }
 
 // How the posts in a file can reach the program.
