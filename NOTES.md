@@ -19,7 +19,7 @@
    and whatever else it supports or challenges.
 9. The same posts in any order give the same map, byte for byte.
 10. Commenting out a post's first line never gives its connections to another point.
-11. Saving never destroys a debate.
+11. Saving never destroys a debate, however it's written or encoded.
 12. No proposal comes between two that share a reason, unless shared reasons link it to them. A shared
     reason (rule 8) links all the proposals that it directly supports, and those that are linked,
     directly or through each other, sit together.
@@ -69,6 +69,10 @@
   in one part of its target, become the first two and a count, as in `b + c and 2 others`.
 - A ring marks the line that an objection challenges. In a tangle, another line may cross the diamond
   beside it, but never the ring.
-- A saved map or list replaces the old file whole or not at all. It never replaces a file with a line
-  that reads as a post's first line, even one that isn't all UTF-8, or a file that can't be read to
-  check that. A comment isn't such a line, and nor is the title of a file that has just a list's form.
+- A saved map or list replaces the old file whole or not at all.
+- A file has a list's form if it's UTF-8 with LF line ends, and holds just headings and rows as the
+  program words them, below any one line as a title. That title may read as a post. A map has the
+  program's own opening and elements, with any sizes and styles, and no line that reads as a post.
+- A file that can't be read to check its form is left alone, with exit 3.
+- `-o /dev/stdout` or `/dev/stderr`, or a link to one, adds to a file that the stream is redirected
+  to, unless that has a line that reads as a post.

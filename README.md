@@ -12,8 +12,12 @@ get a bracket, and an objection to a connection ends on that connection's line.
 
 It reads standard input if there's no file, and prints if there's no `-o`. It exits with 1 for a
 mistake in the debate, with 2 for a wrong option, a `--first` that names no proposal, a width that's
-too small, input that it can't read or an output that would replace a debate, and with 3 if it can't
-write the output.
+too small, input that it can't read or a file that it won't replace, and with 3 if it can't write the
+output.
+
+`-o` only replaces a file that's empty, or that has the form of a map or a list that `argmap` saves.
+It leaves any other file as it was, and says that it `would overwrite` it. Devices and pipes are
+just written to.
 
 ## Writing a debate
 
@@ -116,8 +120,8 @@ Proved of the statuses, for any debate once it's joined (src/outcome.stet, src/f
 - Working them out always finishes, and can't crash unless memory runs out.
 
 Proved of saving (src/main.stet):
-- A file is checked for a debate before it's written, and is left alone if one is found. The check
-  itself is only tested, and it can miss a debate (see below).
+- A file is checked before it's written, and is left alone unless it passes. Which files pass is only
+  tested.
 
 Proved of fitting, whenever the drawing finishes (src/svg.stet, src/layout.stet, src/grid.stet):
 - A map has one least width, with or without `--first`. Every smaller width is refused with that
@@ -156,9 +160,9 @@ No proof covers reading the text, or what the finished map or list shows. These 
 - That the proposal which `--first` names is leftmost on the map and first in the list, with the others
   in the order above, and that one which already leads changes nothing. Each proposal of a generated
   debate is tried, and its map has to keep all of the picture's rules (src/leading.tests).
-- That a saved map replaces the old file whole or not at all, and never replaces a debate in which
-  at least one post's first line can be read. A debate that's saved as UTF-16, or that has a mistake
-  in every such line, is replaced without warning.
+- That a saved map replaces the old file whole or not at all, and only if that's empty, a map or a
+  list. Generated debates are commented out, quoted, saved as UTF-16 and pasted into maps and lists,
+  and each has to be spared.
 - That the rest of the program finishes, and how fast. It's run on debates of 3,000 points in twelve
   awkward shapes, with and without `--width`, and on one with `--first`. Each run has to end within
   ten seconds.

@@ -1,5 +1,6 @@
 // The command: reads a written debate, and prints or saves its map.
 import cli
+import file_details
 import io
 import system
 import ./debate { Debate }
@@ -9,10 +10,10 @@ import ./posts { Mistake }
 import ./report
 import ./svg
 
-// Nothing is saved over a file unless the latest look at it found no debate, and there's no other
-// way to change a file.
+// Nothing is saved to a file unless the latest look at it allowed that, and there's no other way to
+// change a file.
 claim before io.save_or_print(out, _) {
-  if out is some(file) { last holds_a_debate(file) returned false }
+  if out is some(file) { last may_write(file) returned true }
 }
 
 claim never uses files except [files.read, io.save_or_print]
@@ -56,19 +57,36 @@ Options is cli.Cli {
 
 data Failure { exit_code: u8, message: Text }
 
-// This goes by what the file holds, since a pipe doesn't say which files it was filled from.
-fn holds_a_debate(file: Path) -> Bool {
-  stat = io.stat(file) else return false
-  if stat.kind != :file { return false }
+const standard_streams: List<Text> = [
+  "/dev/stdout", "/dev/stderr", "/dev/fd/1", "/dev/fd/2", "/proc/self/fd/1", "/proc/self/fd/2",
+]
+
+// Such a stream may be redirected to a file, which is then added to and not replaced.
+fn is_standard_stream(file: Path) -> Bool {
+  if standard_streams.has(file.display()) { return true }
+  file_details.metadata(file, follow: false)?.kind == :link
+    and standard_streams.has(file_details.link_target(file).utf8_lossy())
+}
+
+// A debate can be written and encoded in any number of ways, so this looks for what the program
+// saves. It goes by what the file holds, since a pipe doesn't say which files it was filled from.
+fn may_write(file: Path) -> Bool {
+  stat = io.stat(file) else return true
+  if stat.kind != :file { return true }
   contents = io.read(file)
 
   // Of all that the program saves, only a list's title can read as a post.
-  posts.has_any(contents) and not report.is_titled_list(contents)
+  if report.is_list(contents) { return true }
+  if posts.has_any(contents) { return false }
+  contents.is_empty() or svg.is_map(contents) or is_standard_stream(file)
 }
 
 fn write_output(out: Path?, output: Str) {
-  if out is some(file) and holds_a_debate(file) {
-    fail Failure { exit_code: 2, message: "the output would overwrite the debate" }
+  if out is some(file) and not may_write(file) {
+    fail Failure {
+      exit_code: 2,
+      message: "the output would overwrite '{file}', which isn't a saved map or list",
+    }
   }
 
   io.save_or_print(out, add => add(output))

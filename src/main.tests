@@ -68,12 +68,19 @@ const editable_report = """
 
   """
 
+const old_list = "Proposals\nanswered    move: answered by damp\n\nPoints\nstanding    damp\n\n"
+  + "Connections\nstanding    damp -> move\n"
+
 fn with_tool(scene: fn()) {
-  scenarios.run(main, autostart: false, files: [("in", lease), ("old", "An earlier map")], scene)
+  scenarios.run(main, autostart: false, files: [("in", lease), ("old", old_list)], scene)
 }
 
 fn refusal(exit_code: u8, message: Str) -> CommandResult {
   CommandResult { exit_code, stderr: "argmap: {message}\n" }
+}
+
+fn sparing(file: Str) -> CommandResult {
+  refusal(2, "the output would overwrite '{file}', which isn't a saved map or list")
 }
 
 fn saved_map(input: Str) -> Text {
@@ -288,9 +295,9 @@ test "a run that's refused leaves every file alone" with scenarios {
       == refusal(1, "line 2: no point is named 'b'")
     expect run_command("-o old", input: "# Nothing yet") == refusal(1, "the debate has no points")
     expect run_command("x -o old") == refusal(2, "\"x\": no such file or folder")
-    expect run_command("in -o ./in") == refusal(2, "the output would overwrite the debate")
+    expect run_command("in -o ./in") == sparing("./in")
     expect run_command("in -o x/y").exit_code == 3
-    expect read_file("in") == lease and read_file("old") == "An earlier map"
+    expect read_file("in") == lease and read_file("old") == old_list
   })
 }
 
@@ -298,8 +305,7 @@ test "saving doesn't replace another debate" with scenarios {
   with_tool(() => {
     write_file("type.debate", "proposal custom: Commission a typeface\n")
     write_file("move.debate", "proposal move: Move to the warehouse\n")
-    expect run_command("type.debate -o move.debate")
-      == refusal(2, "the output would overwrite the debate")
+    expect run_command("type.debate -o move.debate") == sparing("move.debate")
     expect run_command("move.debate --text")
       == CommandResult { stdout: "Proposals\nstanding    move\n" }
   })
@@ -317,9 +323,7 @@ fn as_utf16(text: Str) -> List<u8> {
 fn check_spared(written: [u8]) {
   write_file("team.debate", written)
   run = run_command("in --text -o team.debate")
-  expect read_file_bytes("team.debate") == written
-  expect run.exit_code == 2 and run.stdout == ""
-  expect run.stderr.contains("would overwrite") and run.stderr.contains("team.debate")
+  expect read_file_bytes("team.debate") == written and run == sparing("team.debate")
 }
 
 test "saving doesn't replace a debate in which no post can be read" with scenarios {
@@ -412,7 +416,7 @@ test "a file that the posts came from is never replaced" (seed: u32) with scenar
         :with_more_posts => run_command("-o team", input: "{typefaces}{written}")
       }
 
-      expect run == refusal(2, "the output would overwrite the debate")
+      expect run == sparing("team")
       expect read_file("team") == written
     }
   })
@@ -454,7 +458,7 @@ test "a file with any one post is never replaced, whatever else it holds" (
   with_tool(() => {
     for written in files {
       write_file("team", written)
-      expect run_command("in -o team") == refusal(2, "the output would overwrite the debate")
+      expect run_command("in -o team") == sparing("team")
       expect read_file_bytes("team") == written
     }
   })
@@ -471,12 +475,29 @@ test "any saved map or list is replaced, even if its title is one of its posts" 
   })
 }
 
-test "a file with no post is replaced" with scenarios {
-  written = each("", "title: T\n", "# point a: A\n", "point of order: no\n", "supports a\n")
+test "an empty file or an earlier list is replaced" with scenarios {
+  with_tool(() => check_replaced(each("", old_list)))
+}
+
+test "a file with no post is spared too, even if it's nearly a map or a list" with scenarios {
   with_tool(() => {
-    write_file("notes", written)
-    expect run_command("in --text -o notes") == CommandResult {}
-    expect read_file("notes") == lease_report
+    map = run_command("in").stdout
+    files: List<Text> = [
+      "\n",
+      "title: T\n",
+      "# point a: A\n",
+      "point of order: no\n",
+      "supports a\n",
+      "<svg xmlns='http://www.w3.org/2000/svg' width='9'>\n<circle r='4'/>\n</svg>\n",
+      map.trim_suffix("</svg>\n"),
+      map + map,
+      "Points\n",
+      "Points\nstanding    room only\n",
+      old_list.replace("answered by damp", "ask Ana"),
+      "# point a: A\r# point b: B\n\n{old_list}",
+    ]
+
+    for written in files { check_spared(written) }
   })
 }
 
@@ -530,7 +551,7 @@ test "a width that's too small is refused, and no file is made or changed" with 
     options = "--width {each(1, 1000, 1987)}{each("", " -o old", " -o new")}"
     expect run_command(options, input: input)
       == refusal(2, "this map needs a width of at least 1988")
-    expect read_file("old") == "An earlier map" and read_file("new") is none
+    expect read_file("old") == old_list and read_file("new") is none
     expect page_width(run_command("--width 1988", input: input).stdout) == 1988
   })
 }
@@ -557,8 +578,7 @@ test "whatever the width, a mistake is reported and a debate isn't replaced" wit
   with_tool(() => {
     input = "proposal move: Move\npoint rent: It costs less.\n  supports mvoe\n"
     expect run_command("--width 1", input: input) == refusal(1, "line 3: no point is named 'mvoe'")
-    expect run_command("in --width 800 -o in")
-      == refusal(2, "the output would overwrite the debate")
+    expect run_command("in --width 800 -o in") == sparing("in")
     expect read_file("in") == lease
   })
 }
@@ -739,7 +759,7 @@ test "a name that no proposal has is refused, and no file is made or changed" wi
   with_tool(() => {
     expect run_command("--first {name}{each("", " --text", " -o old", " -o new")}", input: studio)
       == refusal(2, "--first: no proposal is named '{name}'")
-    expect read_file("old") == "An earlier map" and read_file("new") is none
+    expect read_file("old") == old_list and read_file("new") is none
   })
 }
 

@@ -32,11 +32,13 @@ fn is_name_char(c: Char) -> Bool {
     or unicode.category(c).label.starts_with("M")
 }
 
+pub fn is_name(text: Str) -> Bool { not text.is_empty() and text.chars.all(is_name_char) }
+
 fn read_name(line: Int, text: Str) -> Text {
   name = text.trim()
   if name.is_empty() { fail Mistake { line, message: "a name is missing" } }
   if unicode.name_key(name) == "with" { fail Mistake { line, message: "'with' can't be a name" } }
-  if not name.char_list().all(is_name_char) {
+  if not is_name(name) {
     fail Mistake {
       line,
       message: "'{name}' isn't a name, which is one word of letters, digits, - and _",

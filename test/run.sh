@@ -26,7 +26,7 @@ expect_exit 0 "$PROGRAM" -o map.svg < in
 expect_text map.svg "id='point-a' class='card answered'"
 
 expect_exit 2 "$PROGRAM" -o in < in
-expect_text err 'would overwrite the debate'
+expect_text err "would overwrite 'in'"
 expect_text in 'proposal a: Yes'
 
 # Another name for the debate is still the debate.
@@ -34,16 +34,36 @@ ln -s in soft
 ln in hard
 for name in soft hard; do
   expect_exit 2 "$PROGRAM" in -o "$name"
-  expect_text err 'would overwrite the debate'
+  expect_text err "would overwrite '$name'"
   expect_exit 2 "$PROGRAM" "$name" -o in
-  expect_text err 'would overwrite the debate'
+  expect_text err "would overwrite 'in'"
   expect_text in 'proposal a: Yes'
 done
 
 # So is the file that a pipe was filled from.
 expect_exit 2 sh -c 'cat in | "$PROGRAM" -o in'
-expect_text err 'would overwrite the debate'
+expect_text err "would overwrite 'in'"
 expect_text in 'proposal a: Yes'
+
+# Devices and pipes are written to, and so is a standard stream that's redirected to a file.
+expect_exit 0 "$PROGRAM" in -o /dev/null
+mkfifo pipe
+timeout 60 cat pipe > piped &
+expect_exit 0 "$PROGRAM" in --text -o pipe
+wait
+expect_text piped 'answered    a: answered by b'
+
+ln -s /dev/stdout stream
+for name in /dev/stdout /dev/stderr /dev/fd/1 stream; do
+  echo 'Minutes' > log
+  expect_exit 0 sh -c '"$PROGRAM" in --text -o "$0" >> log 2>&1' "$name"
+  expect_text log 'Minutes'
+  expect_text log 'answered    a: answered by b'
+done
+
+expect_exit 2 sh -c '"$PROGRAM" in -o log >> log'
+expect_text log 'Minutes'
+expect_exit 2 sh -c '"$PROGRAM" in -o /dev/stdout >> in'
 
 echo 'supports a' > wrong
 expect_exit 1 "$PROGRAM" wrong
