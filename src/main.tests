@@ -187,6 +187,26 @@ test "files that each began with a byte-order mark can be joined" with scenarios
   })
 }
 
+test "a file that was joined on in the middle of a line is refused" with scenarios {
+  input = "\u{feff}proposal move: Move\npoint near: We are near the station."
+    + "\u{feff}point damp: It is damp.\n  challenges move\n"
+  with_tool(() => {
+    expect run_command("--text", input: input) == refusal(
+      1,
+      "line 2: there's a byte-order mark inside the line, so a line break may be missing",
+    )
+  })
+}
+
+test "a direction mark doesn't hide a commented-out post" with scenarios {
+  input = "proposal move: Move\npoint near: We are near the station.\n"
+    + "#\u{200f} point damp: It is damp.\n  challenges move\n"
+  with_tool(() => {
+    expect run_command("--text", input: input)
+      == refusal(1, "line 4: 'challenges' has no point, since its post is commented out on line 3")
+  })
+}
+
 test "saves what it would have printed" with scenarios {
   with_tool(() => {
     expect run_command("in -o old") == CommandResult {}
