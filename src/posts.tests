@@ -82,13 +82,49 @@ test "byte-order marks at the start of any lines change nothing" (seed: u32) {
   expect read(joined) == read(plain)
 }
 
+// The cut may come anywhere in a title, a post, a connection or a comment's words.
+test "a file that's joined on in the middle of any line is refused at that line" (seed: u32) {
+  lines = "#A remark.\n{Sample.deep(seed).worded(seed).text()}".lines().map(line => "{line}")
+  var rng = random.new(seed)
+  for at, line in lines {
+    chars = line.char_list().map(c => "{c}")
+    first_file = lines[..at] + [chars[..2 + rng.below(chars.size - 1)].join("")]
+    second_file = "\u{feff}{lines[rng.below(lines.size)..].join("\n")}"
+    expect mistake_in(first_file.join("\n") + second_file)
+      == "{at + 1}: there's a byte-order mark inside the line, so a line break may be missing"
+  }
+}
+
 test "a mistake has the same line number with any line break" {
   end = line_ends[each(0..line_ends.size)]
   expect mistake_in(concat(["point a: A{end}{end}", [255]])) == "3: the line isn't UTF-8"
 }
 
-// A line that's commented out may have begun with a byte-order mark.
-const comment_marks: List<Text> = ["#", "# ", "  ##\t", "# #\u{a0}# ", "\u{feff}# ", "# \u{feff}"]
+fn direction_marks() -> List<Text> {
+  ranges = unicode.property_ranges("Bidi_Control") else panic("Unicode lists them")
+  var marks = List<Text>()
+  for range in ranges.chunks(2) {
+    for code in range[0]..=range[1] {
+      marks.push("{Char.of(u32(code)) else panic("a mark is a character")}")
+    }
+  }
+
+  marks
+}
+
+// What a comment may have before its words. The line may have begun with a byte-order mark.
+const comment_starts: List<Text> = ["#", "  #", "\u{feff}#"]
+const comment_leads: List<List<Text>> = [["#"], ["\u{feff}"], spaces, direction_marks()]
+
+fn comment_mark(edit rng: random.Rng) -> Text {
+  var mark = comment_starts[rng.below(comment_starts.size)]
+  for _ in 0..rng.below(6) {
+    kind = comment_leads[rng.below(comment_leads.size)]
+    mark.add(kind[rng.below(kind.size)])
+  }
+
+  mark
+}
 
 test "commenting out a post's first line never gives its connections to another" (seed: u32) {
   text = Sample.deep(seed).worded(seed).reposted(seed)
@@ -96,7 +132,7 @@ test "commenting out a post's first line never gives its connections to another"
   var rng = random.new(seed)
   for post in all {
     var lines = text.lines().map(line => "{line}")
-    lines[post.line - 1].insert(0, comment_marks[rng.below(comment_marks.size)])
+    lines[post.line - 1].insert(0, comment_mark(edit rng))
 
     // Each of its connections is refused in turn, until that's commented out too.
     for relation in post.relations {
