@@ -45,7 +45,8 @@
   layout go by name. In that count, a point that supports several proposals is shared by just the
   first and last of those by name.
 - Any line break ends a line: LF, CR, CR LF, a vertical tab, a form feed, U+0085, U+2028 or U+2029.
-- Byte-order marks are ignored at the start of any line, and among a comment's leading `#`s.
+- A comment's `#` has to be the first thing on its line, after any byte-order marks and then any
+  spaces. Direction marks are all twelve of Unicode's, with those that embed, override and isolate.
 - Names match whatever their case. They hold letters, digits, `-` and `_`, and `with` isn't one.
 - A connection that's stated twice, as by both of two joint reasons, counts once.
 - A name that's unknown or used twice, a missing connection, a connection that both supports and

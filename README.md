@@ -47,9 +47,12 @@ line that begins with `#` is a comment.
 | `challenges a -> x` | Even if a is true, it doesn't bear on x. For a bracket, name it all: `a + b -> x`. |
 | `challenges c -> a -> x` | It disputes the connection from c to `a -> x`, and so on to any depth. |
 
-A comment that reads as a post's first line, once its leading `#`s and spaces are dropped, ends the
-post above. Until the next post, a `supports` or `challenges` line is then refused, so comment those
-out too. Other comments change nothing.
+A comment that reads as a post's first line, once its leading `#`s, spaces and invisible direction
+marks are dropped, ends the post above. Until the next post, a `supports` or `challenges` line is then
+refused, so comment those out too. Other comments change nothing.
+
+Files can be joined, as by `cat`. A byte-order mark is ignored at the start of a line, and among a
+comment's leading `#`s and spaces. Anywhere else it's refused, since a line break may be missing.
 
 ## What stands
 

@@ -84,27 +84,45 @@ fn read_post(line: Int, kind: Str, rest: Str) -> Post {
 // A file may begin with this, and so may any line once files are joined.
 const byte_order_mark: Char = '\u{feff}'
 
+// These are invisible, and an editor may add them to a line that's written from the right.
+fn is_direction_mark(c: Char) -> Bool {
+  c is '\u{61c}' | '\u{200e}' | '\u{200f}' | '\u{202a}'..='\u{202e}' | '\u{2066}'..='\u{2069}'
+}
+
+// Drops the byte-order marks that begin the line, and leaves one space between its words.
+fn tidy(written: Str) -> Text {
+  (_, unmarked) = unicode.split_prefix_where(written, c => c == byte_order_mark)
+  unicode.words(unmarked).join(" ")
+}
+
+// Returns a comment's words, or none if the tidied line isn't a comment.
+fn comment_in(text: Str) -> Str? {
+  if not text.starts_with("#") { return none }
+  unicode.split_prefix_where(
+    text,
+    c => c is '#' | ' ' or c == byte_order_mark or is_direction_mark(c),
+  ).1
+}
+
 type Reader {
   thread: Thread = Thread {},
   // Where the latest post begins, if that line is commented out.
   commented_out: Int? = none,
 }
 
-fn is_first_line_of_post(written: Str) -> Bool {
+fn is_first_line_of_post(text: Str) -> Bool {
   var reader = Reader {}
-  reader.add_line(1, written) catch _ { return false }
+  reader.add_line(1, text) catch _ { return false }
   not reader.thread.posts.is_empty()
 }
 
-fn Reader.add_line(edit self, line: Int, written: Str) {
-  (_, unmarked) = unicode.split_prefix_where(written, c => c == byte_order_mark)
-  text = unicode.words(unmarked).join(" ")
+// The line has been tidied.
+fn Reader.add_line(edit self, line: Int, text: Str) {
   if text.is_empty() { return }
 
   (keyword, after) = text.cut(' ')
   rest = after else ""
-  if text.starts_with("#") {
-    (_, comment) = unicode.split_prefix_where(text, c => c is '#' | ' ' or c == byte_order_mark)
+  if comment_in(text) is some(comment) {
     if is_first_line_of_post(comment) { @commented_out = line }
   } else if keyword == "title:" {
     if @thread.title is not none { fail Mistake { line, message: "there's already a title" } }
@@ -146,7 +164,15 @@ pub fn read(input: [u8]) -> Thread {
   for bytes in with_plain_breaks(input).split('\n') {
     line += 1
     written = bytes.utf8() else fail Mistake { line, message: "the line isn't UTF-8" }
-    reader.add_line(line, written)
+    text = tidy(written)
+    if (comment_in(text) else text).contains("{byte_order_mark}") {
+      fail Mistake {
+        line,
+        message: "there's a byte-order mark inside the line, so a line break may be missing",
+      }
+    }
+
+    reader.add_line(line, text)
   }
 
   reader.thread
@@ -155,5 +181,5 @@ pub fn read(input: [u8]) -> Thread {
 // Whether any line reads as a post's first line. The input may have mistakes, even bytes that
 // aren't UTF-8, or not be a debate at all.
 pub fn has_any(input: [u8]) -> Bool {
-  with_plain_breaks(input).split('\n').any(line => is_first_line_of_post(line.utf8_lossy()))
+  with_plain_breaks(input).split('\n').any(line => is_first_line_of_post(tidy(line.utf8_lossy())))
 }
