@@ -4,6 +4,7 @@
 import html
 import json
 import os
+import random
 import re
 import shutil
 import subprocess
@@ -93,4 +94,29 @@ def check(debates):
     assert not wrong, f"{len(wrong)} lines are out of order"
 
 
+WORDS = "Office Business a C++ café аренда 家賃 نحتاج إلى مخزن זולה שכר".split()
+NUMBERS = "365 7 3,000 10-20 50% $5 1.5 +44 12:30 ٣٤ ۱۲".split()
+SIGNS = "- , / ? € 🙂 < « » ( ) [ ]".split()
+BRACKETS = ["()", "[]", "«»", '""']
+MARKS = ["\u200e", "\u200f", "\u061c"]
+SCOPES = [f"{c}\u202c" for c in "\u202a\u202b\u202d\u202e"] + [f"{c}\u2069" for c in "\u2066\u2067\u2068"]
+
+
+# Some words are run together, which makes some too long for a line. With `is_marked`, the text has
+# direction marks of its own, which may not pair up.
+def sentence(rng, is_marked):
+    words = [rng.choice(rng.choice([WORDS, WORDS, NUMBERS, SIGNS])) for _ in range(rng.randrange(4, 30))]
+    for _ in range(rng.randrange(4)):
+        first, last = sorted(rng.choices(range(len(words)), k=2))
+        opening, closing = rng.choice(BRACKETS + SCOPES if is_marked else BRACKETS)
+        words[first] = opening + words[first]
+        words[last] += closing
+    if is_marked:
+        words[rng.randrange(len(words))] += rng.choice(rng.choice([MARKS, *SCOPES]))
+    glue = rng.choice([0, 0.2, 0.9])
+    return "".join(word + ("" if rng.random() < glue else " ") for word in words).strip()
+
+
 check([("T", "Noor", "نحتاج إلى Office 365 Business")])
+rng = random.Random(int(sys.argv[1]) if len(sys.argv) > 1 else 1)
+check([[sentence(rng, is_marked=at % 3 == 0) for _ in range(3)] for at in range(300)])
