@@ -1,6 +1,7 @@
 // Reads the text of a debate into posts. Names stay as they were written, since a post may refer to
 // one that comes later.
 import unicode
+import ./bidi { is_direction_mark }
 
 pub type Stance = supports | challenges
 
@@ -83,11 +84,6 @@ fn read_post(line: Int, kind: Str, rest: Str) -> Post {
 
 // A file may begin with this, and so may any line once files are joined.
 const byte_order_mark: Char = '\u{feff}'
-
-// These are invisible, and an editor may add them to a line that's written from the right.
-fn is_direction_mark(c: Char) -> Bool {
-  c is '\u{61c}' | '\u{200e}' | '\u{200f}' | '\u{202a}'..='\u{202e}' | '\u{2066}'..='\u{2069}'
-}
 
 // Drops the byte-order marks that begin the line, and leaves one space between its words.
 fn tidy(written: Str) -> Text {
