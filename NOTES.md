@@ -36,6 +36,8 @@
     proposals keep their order, except on a map where rule 12 brings its linked ones ahead of the rest.
 19. A map or a list in which that proposal already comes first is the same, byte for byte, as without
     `--first`.
+20. Wrapping never loses or reorders a word. Each line of a card or the title reads as it would in a
+    browser's paragraph with the same breaks.
 
 ## Other rules that a user would notice
 - A point that was given reasons is answered once all of them fail.
@@ -70,6 +72,8 @@
   in one part of its target, become the first two and a count, as in `b + c and 2 others`.
 - A ring marks the line that an objection challenges. In a tangle, another line may cross the diamond
   beside it, but never the ring.
+- A line that would be shown out of order gets invisible direction marks, which are copied with its
+  text. That includes one in which only a sign would move, as in `C++`. Other lines get none.
 - A saved map or list replaces the old file whole or not at all.
 - A file has a list's form if it's UTF-8 with LF line ends, and holds just headings and rows as the
   program words them, below any one line as a title. That title may read as a post. A map has the

@@ -71,6 +71,7 @@ member, and that card names the bracket in small print, as in `supports move wit
 
 The first letter of the title or of a point's text decides which side it's set from. If that letter
 is Arabic or Hebrew, all its lines are set from the right. Everything else is set from the left.
+Where directions are mixed, a wrapped line reads as it would in a browser's paragraph.
 
 ## Choosing which proposal comes first
 
@@ -157,6 +158,9 @@ No proof covers reading the text, or what the finished map or list shows. These 
   - Each leg has a stud and nothing else does, and each card names just the brackets that it's in.
   - Each tip points at its card, or at a ring that's on the challenged line and no other.
   - Each line and bracket has its status's dashes, and no support has the color of a challenge.
+- That wrapping reorders nothing. Chromium shows 900 generated texts that mix directions, and each
+  line is compared with its own paragraph (test/word_order.py, which is skipped without Chromium).
+  No other viewer is tried.
 - That a fitted map keeps all of those rules, with its type sizes, its columns and each point below
   what it bears on, and that one which already fits is unchanged (src/fitting.tests). How well it uses
   its room, and how near a reply stays, are tested on chosen shapes.

@@ -45,7 +45,7 @@ fn class_of(c: Char) -> Class {
 }
 
 // Whether this embeds, overrides or isolates the text after it, or ends that.
-pub fn is_scope_mark(c: Char) -> Bool { c is '\u{202a}'..='\u{202e}' | '\u{2066}'..='\u{2069}' }
+fn is_scope_mark(c: Char) -> Bool { c is '\u{202a}'..='\u{202e}' | '\u{2066}'..='\u{2069}' }
 
 pub fn is_direction_mark(c: Char) -> Bool {
   c is '\u{61c}' | '\u{200e}' | '\u{200f}' or is_scope_mark(c)
@@ -55,6 +55,17 @@ fn is_isolate(c: Char) -> Bool { c is '\u{2066}'..='\u{2068}' }
 
 const end_of_isolate: Char = '\u{2069}'
 pub const end_of_embedding: Char = '\u{202c}'
+
+// Whether each isolate that begins in the text ends in it, and no other does.
+pub fn has_whole_isolates(chars: [Char]) -> Bool {
+  var open = 0
+  for c in chars {
+    if is_isolate(c) { open += 1 } else if c == end_of_isolate { open -= 1 }
+    if open < 0 { return false }
+  }
+
+  open == 0
+}
 
 fn side_of(level: Int) -> Class {
   if level % 2 == 0 { :left } else { :right }
@@ -274,7 +285,7 @@ pub data Glyph { char: Char, is_mirrored: Bool }
 pub fn arrange(chars: [Char], levels: [Int?]) -> List<Glyph> {
   var seen = List<(Int, Glyph)>()
   for at, char in chars {
-    if levels[at] is some(level) and not is_direction_mark(char) {
+    if levels[at] is some(level) {
       seen.push((level, Glyph { char, is_mirrored: level % 2 == 1 and has_mirror_image(char) }))
     }
   }
@@ -288,5 +299,6 @@ pub fn arrange(chars: [Char], levels: [Int?]) -> List<Glyph> {
     }
   }
 
-  seen.map(each => each.1)
+  // A direction mark can part two runs, so it's only left out now.
+  seen.map(each => each.1).filter(glyph => not is_direction_mark(glyph.char))
 }

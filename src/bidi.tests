@@ -31,6 +31,7 @@ test shown {
   "ONE a (b) c (d TWO)", true          => "(OWT d) a (b) c ENO"
   "a \u{202e}bc 12\u{202c} d", false   => "a 21 cb d"
   "ONE \u{2066}a, TWO\u{2069} 5", true => "5 a, OWT ENO"
+  "ONE a\u{200f}b", true               => "ba ENO"
   "a \u{2068}ONE b!\u{2069} 5", false  => "a !b ENO 5"
 }
 

@@ -4,6 +4,7 @@ import markup
 import ./debate { Point }
 import ./layout { Frame }
 import ./lettering { Font }
+import ./line_order
 import ./standing { Status }
 
 const padding = 12
@@ -15,6 +16,7 @@ pub data Paragraph {
   class: Text,
   font: Font,
   width: Int,
+  text: Text,
   lines: List<Text>,
   is_from_right: Bool = false,
 }
@@ -24,6 +26,7 @@ pub fn Paragraph.new(class: Str, font: Font, text: Str, width: Int) -> Paragraph
     class: if font.is_bold { "{class} bold" } else { class },
     font,
     width,
+    text,
     lines: font.wrap(text, width),
   }
 }
@@ -40,8 +43,9 @@ pub fn Paragraph.height(self) -> Int { @lines.size * @font.line_height() }
 
 pub fn Paragraph.draw(self, left: Int, top: Int) -> Html {
   x = if @is_from_right { left + @width } else { left }
+  marked = line_order.keep(@text, @lines, @is_from_right)
   lines = List<Html>.filled_by(@lines.size, at => {
-    "<tspan x='{x}' y='{top + @font.size + at * @font.line_height()}'>{@lines[at]}</tspan>"
+    "<tspan x='{x}' y='{top + @font.size + at * @font.line_height()}'>{marked[at]}</tspan>"
   })
 
   if @is_from_right {

@@ -1,5 +1,7 @@
 // Reads an SVG back as a viewer would, and says where on the page each element is. It panics at a
 // transform or a path command that it doesn't know, so that it never misplaces one quietly.
+import unicode
+import ./bidi
 import ./lettering { Font }
 
 pub data Place { x: F64, y: F64 }
@@ -180,7 +182,8 @@ fn read_element(opening: Str, text: Str, order: Size) -> Element {
   }
 
   plain = text.replace("&lt;", "<").replace("&gt;", ">").replace("&#39;", "'").replace("&amp;", "&")
-  Element { tag, attributes, text: plain, order }
+  seen = unicode.split_where(plain, bidi.is_direction_mark).join("")
+  Element { tag, attributes, text: seen, order }
 }
 
 // Returns the svg element.

@@ -146,6 +146,11 @@ test "a title or a text that begins in Arabic or Hebrew is set from the right" {
   expect rent.words() == "השכירות זולה יותר."
 }
 
+test "a number that begins a line stays before the word that follows it" {
+  map = map_of("point d: نحتاج إلى Office 365 Business")
+  expect map.contains(" Office</tspan>") and map.contains(">\u{200e}365 Business</tspan>")
+}
+
 test "cards of all three statuses can be read and told apart" {
   map = map_of(museum)
   expect Status.all.all(status => map.contains("class='card {status.name}'"))
