@@ -709,6 +709,30 @@ test "the width that a refusal names works, and so does each larger one" with sc
   })
 }
 
+const seven_points = """
+  proposal a: A
+  proposal b: B
+  point p: P
+    supports b
+    challenges a
+  point q: Q
+    supports p
+    supports a
+  point r: R
+    challenges p
+    challenges q
+  point y: Y
+  point z: Z
+  """
+
+test "a width isn't refused in favor of one that draws a page which fits it" with scenarios {
+  with_tool(() => {
+    expect run_command("--width 1207", input: seven_points)
+      == refusal(2, "this map needs a width of at least 1208")
+    for width in [1208, 1227, 1228] { expect fitted_page(seven_points, width).width == 1208.0 }
+  })
+}
+
 const studio = """
   title: Where should the studio be?
   proposal stay by Kenji: Stay and refit
