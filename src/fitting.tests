@@ -121,6 +121,7 @@ pub fn check_widths(sample: Sample, fraction: u8) {
 
   widest = flat.width.to_int() else panic("a page has a width")
   for width in [least, least + (widest - least) * Int(fraction) / 256] {
-    _ = check(sample, map_within(text, width, sample.first), width)
+    page = check(sample, map_within(text, width, sample.first), width)
+    if width == least { expect page.width == F64(least) }
   }
 }

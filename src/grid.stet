@@ -113,6 +113,9 @@ pub fn Grid.within(debate: Debate, first: Size?, most_width: Int) -> Grid {
   claim fails == (most_width < least_width(debate, first))
   claim if fails TooNarrow { least_width: named } { named == least_width(debate, first) }
 
+  // The least width is never more than the grid that's drawn at that width.
+  claim if succeeds and most_width == least_width(debate, first) { result.width() == most_width }
+
   plan = Plan.of(debate, first)
   ranks = order.ranks(debate, plan)
   flat = Grid.of(debate, plan, ranks)

@@ -254,6 +254,16 @@ test "points that each bear on several proposals keep the rules when they're fit
   fitting.check_widths(weighing(seed), u8.wrap(seed *% 157))
 }
 
+// Only a few debates in a hundred can be made narrower by giving a column more room.
+test "the page that's drawn at the least width is that wide" (seed: u32) {
+  var rng = random.new(seed)
+  for _ in 0..20 {
+    sample = with_any_first(Sample.deep(u32(rng.below(1 << 32))), seed)
+    least = fitting.least_width(sample.text(), sample.first)
+    expect fitting.map_within(sample.text(), least, sample.first).contains(" viewBox='0 0 {least} ")
+  }
+}
+
 test "an awkward debate keeps the rules when it's fitted" {
   fitting.check_widths(awkward(each(Shape.all), each(2, 3, 20, 21)), 60)
 }
