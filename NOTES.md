@@ -29,7 +29,7 @@
 15. A map that already fits is the same, byte for byte, as without `--width`.
 16. A map has one least width, which may depend on `--first`. Every smaller width is refused with that
     number, and it and every larger one work. It's no more than each shaded column needs for one card
-    across and its lines.
+    across and its lines, and no more than the page that's drawn at that width.
 17. The proposal that `--first` names is the leftmost on the map, with its shaded column, and the first
     in the list.
 18. Choosing it changes no status, loses no point or line, and breaks none of these rules. The other
@@ -63,6 +63,8 @@
   the map is stacked, or go below it, but never above.
 - A stacked map is the shortest of those that were tried, and not always the shortest there could be.
   So a little more width can now and then give a slightly taller map.
+- The least width isn't always the least there could be. Very rarely, a larger width draws a page
+  that's narrower than it.
 - In a stacked column, short threads tend to come before long ones, whatever their order across the
   unstacked map. A row may be left part empty, so that a point's replies can come right below it.
 - A width is written in digits, and has no upper limit. A bad option is reported before a mistake in

@@ -99,7 +99,7 @@ them all to its plus. The title, the summary and the legend wrap.
 
 A width is refused only if the map is too wide even with each shaded column one card across. Then
 nothing is printed or saved, and the message says `needs a width of at least N`. N and every larger
-width work. These can force a refusal:
+width work, and the page at N is just that wide. These can force a refusal:
 - **Many shaded columns.** The margins take 68 pixels, each proposal 320, and each other column 240.
   A debate with no proposals is one column.
 - **Many lines beside one card.** Each takes 20 pixels, and a proposal's column has room for four
@@ -129,7 +129,8 @@ Proved of saving (src/main.stet):
 
 Proved of fitting, whenever the drawing finishes (src/svg.stet, src/layout.stet, src/grid.stet):
 - A map has one least width, with or without `--first`. Every smaller width is refused with that
-  number, and no other width is refused. That it's no larger than it should be is only tested.
+  number, and no other width is refused. That it's no larger than it should be, or than the page
+  that's drawn at that width, is only tested.
 - The room that's set aside for the shaded columns and the margins is never more than `--width`. That
   the page, and all that's drawn on it, stays within that width is only tested.
 

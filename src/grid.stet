@@ -31,10 +31,10 @@ fn Grid.depth(self) -> (Int, Int) {
 // Gives a lane one more column of room. Its last step gives it none, which unstacks it.
 data Step { lane: Size, room: Int? }
 
-// Returns the steps from the narrowest grid toward the flat one. Lanes first get the room that
+// Returns the steps from the single file toward the flat one. Lanes first get the room that
 // their lines take anyway, and then more in proportion to their cards, so that they end about
 // level.
-fn find_steps(flat: Grid, narrowest: Grid, widths: [Int]) -> List<Step> {
+fn find_steps(flat: Grid, single_file: Grid, widths: [Int]) -> List<Step> {
   var loads = List.filled(flat.plan.lanes.size, 0)
   for id, spot in flat.plan.spots {
     if spot.row > 0 or flat.plan.lanes[spot.lane] == :other { loads[spot.lane] += widths[id] }
@@ -42,7 +42,7 @@ fn find_steps(flat: Grid, narrowest: Grid, widths: [Int]) -> List<Step> {
 
   var keyed = List<((Bool, F64), Step)>()
   for lane, load in loads {
-    (least, most) = (narrowest.columns.inside(lane), flat.columns.inside(lane))
+    (least, most) = (single_file.columns.inside(lane), flat.columns.inside(lane))
     for room in columns.point_columns..=most {
       share = F64(room) / F64(if room > least { load + 1 } else { least })
       keyed.push(
@@ -55,28 +55,47 @@ fn find_steps(flat: Grid, narrowest: Grid, widths: [Int]) -> List<Step> {
   keyed.sorted_by(each => each.0).map(each => each.1).first_items(keyed.size - 1)
 }
 
-fn after_steps(take rooms: List<Int?>, steps: [Step]) -> List<Int?> {
-  for step in steps { rooms[step.lane] = step.room }
-  rooms
+fn after_steps(rooms: [Int?], steps: [Step]) -> List<Int?> {
+  var after = copy rooms
+  for step in steps { after[step.lane] = step.room }
+  after
+}
+
+fn card_widths(grid: Grid) -> List<Int> {
+  grid.columns.cards.map(card => card.last - card.first + 1)
+}
+
+fn no_room(plan: Plan) -> List<Int?> { List<Int?>.filled(plan.lanes.size, 0) }
+
+// The ways to stack a flat grid. In `single_file`, each lane is one card across.
+data Search {
+  debate: read Debate,
+  ranks: [Int],
+  stacker: Stacker,
+  single_file: Grid,
+  steps: List<Step>,
+}
+
+fn Search.new(debate: Debate, flat: Grid, ranks: [Int]) -> Search {
+  widths = card_widths(flat)
+  stacker = Stacker(debate, flat.plan, ranks, widths)
+  single_file = Grid.of(debate, stacker.plan(no_room(flat.plan)), ranks)
+  steps = find_steps(flat, single_file, widths)
+  Search { debate, ranks, stacker, single_file, steps }
 }
 
 // Each round finds by halving how many steps can be taken, and drops the lane that can't take the
 // next. More room doesn't always make a wider or a shorter map, so every try is measured, and the
 // best one that fits is kept.
-fn widen(
-  take narrowest: Grid,
-  take steps: List<Step>,
-  most_width: Int,
-  grid_for: fn([Int?]) -> Grid,
-) -> Grid {
-  claim if (old narrowest).width() <= most_width { result.width() <= most_width }
+fn Search.widen(self, start: Grid, most_width: Int) -> Grid {
+  claim if start.width() <= most_width { result.width() <= most_width }
 
-  var rooms = no_room(narrowest.plan), best = narrowest
+  var rooms = no_room(start.plan), steps = copy @steps, best = start
   for _ in 0..=search_budget / (best.plan.spots.size + best.risers.size) {
     var fitting = 0, too_many = steps.size + 1
     while fitting + 1 < too_many {
       count = (fitting + too_many) / 2
-      grid = grid_for(after_steps(rooms, steps[..count]))
+      grid = Grid.of(@debate, @stacker.plan(after_steps(rooms, steps[..count])), @ranks)
       if grid.width() > most_width {
         too_many = count
       } else {
@@ -93,19 +112,29 @@ fn widen(
   best
 }
 
-fn card_widths(grid: Grid) -> List<Int> {
-  grid.columns.cards.map(card => card.last - card.first + 1)
+// Another stacking may need fewer lines side by side, so fitting a grid to its own width can make
+// it narrower. This goes on until it doesn't, so that a refusal never names more than is drawn.
+fn Search.tightest(self) -> Grid {
+  claim result.width() <= @single_file.width()
+  claim @widen(result, result.width()).width() == result.width()
+
+  var grid = @single_file
+  loop {
+    invariant grid.width() <= @single_file.width()
+
+    fitted = @widen(grid, grid.width())
+    if fitted.width() == grid.width() { return grid }
+    grid = fitted
+  }
 }
 
-fn no_room(plan: Plan) -> List<Int?> { List<Int?>.filled(plan.lanes.size, 0) }
-
-// The narrower of the flat grid and the one where each lane is one card across.
+// The narrowest of the flat grid, the single file and the tightest stacked one.
 pub spec fn least_width(debate: Debate, first: Size?) -> Int {
   plan = Plan.of(debate, first)
   ranks = order.ranks(debate, plan)
   flat = Grid.of(debate, plan, ranks)
-  stacked = Stacker(debate, flat.plan, ranks, card_widths(flat)).plan(no_room(flat.plan))
-  min(flat.width(), Grid.of(debate, stacked, ranks).width())
+  search = Search(debate, flat, ranks)
+  min(flat.width(), min(search.single_file.width(), search.tightest().width()))
 }
 
 pub fn Grid.within(debate: Debate, first: Size?, most_width: Int) -> Grid {
@@ -113,21 +142,20 @@ pub fn Grid.within(debate: Debate, first: Size?, most_width: Int) -> Grid {
   claim fails == (most_width < least_width(debate, first))
   claim if fails TooNarrow { least_width: named } { named == least_width(debate, first) }
 
-  // The least width is never more than the grid that's drawn at that width.
-  claim if succeeds and most_width == least_width(debate, first) { result.width() == most_width }
-
   plan = Plan.of(debate, first)
   ranks = order.ranks(debate, plan)
   flat = Grid.of(debate, plan, ranks)
   if flat.width() <= most_width { return flat }
 
-  widths = card_widths(flat)
-  stacker = Stacker(debate, flat.plan, ranks, widths)
-  narrowest = Grid.of(debate, stacker.plan(no_room(flat.plan)), ranks)
-  if narrowest.width() > most_width {
-    fail TooNarrow { least_width: min(flat.width(), narrowest.width()) }
+  search = Search(debate, flat, ranks)
+  if search.single_file.width() <= most_width {
+    return search.widen(search.single_file, most_width)
   }
 
-  steps = find_steps(flat, narrowest, widths)
-  widen(narrowest, steps, most_width, rooms => Grid.of(debate, stacker.plan(rooms), ranks))
+  tightest = search.tightest()
+  if tightest.width() > most_width {
+    fail TooNarrow { least_width: min(flat.width(), tightest.width()) }
+  }
+
+  tightest
 }
