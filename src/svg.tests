@@ -151,6 +151,12 @@ test "a number that begins a line stays before the word that follows it" {
   expect map.contains(" Office</tspan>") and map.contains(">\u{200e}365 Business</tspan>")
 }
 
+test "an amount isn't split at its no-break space" {
+  page = picture.read(map_of("point rent: The warehouse costs us 10\u{a0}000\u{a0}€ a year less."))
+  expect page.only("words").children.map(line => line.text)
+    == ["The warehouse costs us", "10\u{a0}000\u{a0}€ a year less."]
+}
+
 test "cards of all three statuses can be read and told apart" {
   map = map_of(museum)
   expect Status.all.all(status => map.contains("class='card {status.name}'"))
