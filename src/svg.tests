@@ -157,6 +157,27 @@ test "an amount isn't split at its no-break space" {
     == ["The warehouse costs us", "10\u{a0}000\u{a0}€ a year less."]
 }
 
+const no_break_spaces: List<Text> = ["\u{a0}", "\u{202f}", "\u{2007}"]
+
+// Each of these fits on a line of any card, or of the title.
+fn joined_words(edit rng: random.Rng) -> Text {
+  words: List<Text> = ["10", "000", "€", "a", "ill", "שכר"]
+  var joined = words[rng.below(words.size)]
+  for _ in 0..rng.below(3) {
+    joined.add(no_break_spaces[rng.below(no_break_spaces.size)] + words[rng.below(words.size)])
+  }
+
+  joined
+}
+
+test "a title or a text is only wrapped at its plain spaces" (seed: u32, spare: u8) {
+  var rng = random.new(seed)
+  text = List.filled_by(30, _ => joined_words(edit rng)).join(" ")
+  input = "title: {text}\n{each("point", "proposal")} a: {text}"
+  page = picture.read(fitting.map_within(input, 388 + Int(spare)))
+  expect page.only("heading").words() == text and page.only("words").words() == text
+}
+
 test "cards of all three statuses can be read and told apart" {
   map = map_of(museum)
   expect Status.all.all(status => map.contains("class='card {status.name}'"))
