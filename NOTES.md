@@ -49,6 +49,7 @@
 - Any line break ends a line: LF, CR, CR LF, a vertical tab, a form feed, U+0085, U+2028 or U+2029.
 - A comment's `#` has to be the first thing on its line, after any byte-order marks and then any
   spaces. Direction marks are all twelve of Unicode's, with those that embed, override and isolate.
+- Several spaces in a row count as one. That's a no-break space only if they all are.
 - Names match whatever their case. They hold letters, digits, `-` and `_`, and `with` isn't one.
 - A connection that's stated twice, as by both of two joint reasons, counts once.
 - A name that's unknown or used twice, a missing connection, a connection that both supports and

@@ -73,6 +73,10 @@ The first letter of the title or of a point's text decides which side it's set f
 is Arabic or Hebrew, all its lines are set from the right. Everything else is set from the left.
 Where directions are mixed, a wrapped line reads as it would in a browser's paragraph.
 
+The title and a point's text aren't wrapped at a no-break space (U+00A0, U+202F or U+2007). Words so
+joined that are too long for a line are broken as a long word is. Anywhere else, and in the list,
+these count as plain spaces.
+
 ## Choosing which proposal comes first
 
 `--first NAME` gives that proposal the leftmost place in the top row, with its shaded column. The

@@ -44,6 +44,10 @@ fn may_be_emoji(c: Char) -> Bool { c == '\u{fe0f}' or unicode.category(c).label 
 fn Font.grapheme_width(self, grapheme: Str) -> Int {
   if grapheme.size == 1 and @ascii_width(grapheme[0]) is some(width) { return width }
 
+  // The figure space is as wide as a digit. No other no-break space is wider than a plain one.
+  if grapheme == "\u{2007}" { return @grapheme_width("0") }
+  if grapheme is "\u{a0}" | "\u{202f}" { return @grapheme_width(" ") }
+
   chars = unicode.nfc(grapheme).char_list()
   if chars.any(may_be_emoji) { return 125 }
   for (letters, width) in wide_letters {
@@ -73,7 +77,8 @@ pub fn Font.width(self, text: Str) -> Int { @measure(text).ceil_div(100) }
 
 pub fn Font.line_height(self) -> Int { @size * 4 / 3 }
 
-// Breaks at spaces, and inside a word only if it's too wide for a line of its own.
+// Breaks at plain spaces, and elsewhere only if what's between two is too wide for a line of its
+// own.
 pub fn Font.wrap(self, text: Str, width: Int) -> List<Text> {
   var lines = List<Text>()
   for row in wrapping.at_spaces(text, F64(width * 100), word => F64(@measure(word))) {
@@ -109,6 +114,8 @@ expect ten.measure("Wil") == 1410 and ten.width("Wil") == 15
 expect ten.measure("é") == ten.measure("e")
 expect ten.wrap("one two three", 40) == ["one two", "three"]
 expect ten.wrap("a mmmmmm", 40) == ["a", "mmmm", "mm"]
+expect ten.wrap("a mm\u{a0}mmmm", 40) == ["a", "mm\u{a0}mm", "mm"]
+expect ten.measure("1\u{a0}2\u{202f}3\u{2007}") == ten.measure("1 2 34")
 expect ten.wrap("家賃が安い", 40) == ["家賃が", "安い"]
 
 test "wrapping loses nothing, and every line fits" (text: Text, is_bold: Bool) {

@@ -207,6 +207,13 @@ test "a direction mark doesn't hide a commented-out post" with scenarios {
   })
 }
 
+test "a list has plain spaces in place of no-break ones" with scenarios {
+  with_tool(() => {
+    expect run_command("--text", input: lease.replace(" ", each("\u{a0}", "\u{202f}", "\u{2007}")))
+      == CommandResult { stdout: lease_report }
+  })
+}
+
 test "saves what it would have printed" with scenarios {
   with_tool(() => {
     expect run_command("in -o old") == CommandResult {}

@@ -85,10 +85,30 @@ fn read_post(line: Int, kind: Str, rest: Str) -> Post {
 // A file may begin with this, and so may any line once files are joined.
 const byte_order_mark: Char = '\u{feff}'
 
-// Drops the byte-order marks that begin the line, and leaves one space between its words.
+fn is_no_break_space(c: Char) -> Bool { c is '\u{a0}' | '\u{202f}' | '\u{2007}' }
+
+// Drops the byte-order marks that begin the line, and leaves one space between its words. That's a
+// no-break space if there was no other kind.
 fn tidy(written: Str) -> Text {
   (_, unmarked) = unicode.split_prefix_where(written, c => c == byte_order_mark)
-  unicode.words(unmarked).join(" ")
+  var tidied = "", gap: Char? = none
+  for c in unicode.trim_where(unmarked, c => c.is_space()).chars {
+    if c.is_space() {
+      gap = if is_no_break_space(c) { gap else c } else { ' ' }
+    } else {
+      if gap.take() is some(space) { tidied.push_char(space) }
+      tidied.push_char(c)
+    }
+  }
+
+  tidied
+}
+
+// Returns the words that end a tidied line, with their no-break spaces put back.
+fn as_written(ending: Str, tidied: Str) -> Text {
+  var written = ""
+  for c in tidied.char_list().last_items(ending.char_count()) { written.push_char(c) }
+  written
 }
 
 // Returns a comment's words, or none if the tidied line isn't a comment.
@@ -96,7 +116,7 @@ fn comment_in(text: Str) -> Str? {
   if not text.starts_with("#") { return none }
   unicode.split_prefix_where(
     text,
-    c => c is '#' | ' ' or c == byte_order_mark or is_direction_mark(c),
+    c => c == '#' or c.is_space() or c == byte_order_mark or is_direction_mark(c),
   ).1
 }
 
@@ -112,8 +132,8 @@ fn is_first_line_of_post(text: Str) -> Bool {
   not reader.thread.posts.is_empty()
 }
 
-// The line has been tidied.
-fn Reader.add_line(edit self, line: Int, text: Str) {
+fn Reader.add_line(edit self, line: Int, tidied: Str) {
+  text = unicode.words(tidied).join(" ")
   if text.is_empty() { return }
 
   (keyword, after) = text.cut(' ')
@@ -123,9 +143,10 @@ fn Reader.add_line(edit self, line: Int, text: Str) {
   } else if keyword == "title:" {
     if @thread.title is not none { fail Mistake { line, message: "there's already a title" } }
     if rest.is_empty() { fail Mistake { line, message: "the title is empty" } }
-    @thread.title = rest
+    @thread.title = as_written(rest, tidied)
   } else if keyword is "proposal" | "point" {
-    @thread.posts.push(read_post(line, keyword, rest))
+    post = read_post(line, keyword, rest)
+    @thread.posts.push(Post { ..post, text: as_written(post.text, tidied) })
     @commented_out = none
   } else if Stance.from_name(keyword) is some(stance) {
     if @commented_out is some(start) {

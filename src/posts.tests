@@ -60,6 +60,20 @@ fn white_space(breaks_line: Bool) -> List<Text> {
 const line_ends: List<Text> = white_space(breaks_line: true) + ["\r\n"]
 const spaces: List<Text> = white_space(breaks_line: false)
 
+fn with_plain_spaces(take thread: Thread) -> Thread {
+  thread.title = thread.title.map(title => unicode.words(title).join(" "))
+  for edit post in thread.posts { post.text = unicode.words(post.text).join(" ") }
+  thread
+}
+
+test "a no-break space is kept between the words of a title or a text, and no other is" {
+  space = spaces[each(0..spaces.size)]
+  kept = if space is "\u{a0}" | "\u{202f}" | "\u{2007}" { space } else { " " }
+  thread = read("title:_1_2_\npoint_a_by_Bo_Li:_1_2__3_ 4 _5_".replace("_", space))
+  expect thread.title == "1{kept}2" and thread.posts[0].author == "Bo Li"
+  expect thread.posts[0].text == "1{kept}2{kept}3 4 5"
+}
+
 test "any line breaks and spaces give the same posts, on the same lines" (seed: u32) {
   plain = Sample.deep(seed).worded(seed).text()
   var rng = random.new(seed), varied = ""
@@ -68,7 +82,7 @@ test "any line breaks and spaces give the same posts, on the same lines" (seed: 
     varied.add(line_ends[rng.below(line_ends.size)])
   }
 
-  expect read(varied) == read(plain)
+  expect with_plain_spaces(read(varied)) == read(plain)
 }
 
 // Two come together where one of the joined files was empty.

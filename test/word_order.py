@@ -75,7 +75,8 @@ def check(debates):
         drawn = subprocess.run(command, input=debate, capture_output=True, check=True).stdout
         svg = re.sub(r"<style>.*</style>", "", drawn.decode(), flags=re.S) if at else drawn.decode()
         page += f"<div id='map{at}'>{svg}</div>"
-        for part, source in (".heading", title), (".card .muted", f"d · {author}"), (".words", text):
+        byline = " ".join(["d", "·", *author.split()])
+        for part, source in (".heading", title), (".card .muted", byline), (".words", text):
             expected.append([f"#map{at} {part}", source])
 
     with open("page.html", "w", encoding="utf-8") as file:
@@ -94,8 +95,9 @@ def check(debates):
     assert not wrong, f"{len(wrong)} lines are out of order"
 
 
+NO_BREAK = "\u00a0\u202f\u2007"
 WORDS = "Office Business a C++ café аренда 家賃 نحتاج إلى مخزن זולה שכר".split()
-NUMBERS = "365 7 3,000 10-20 50% $5 1.5 +44 12:30 ٣٤ ۱۲".split()
+NUMBERS = "365 7 3,000 10-20 50% $5 1.5 +44 12:30 ٣٤ ۱۲".split() + [f"10{c}000" for c in NO_BREAK]
 SIGNS = "- , / ? € 🙂 < « » ( ) [ ]".split()
 BRACKETS = ["()", "[]", "«»", '""']
 MARKS = ["\u200e", "\u200f", "\u061c"]
