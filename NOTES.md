@@ -1,10 +1,9 @@
 # Notes
 
 ## Open questions about the spec
-- With `--first`, the other proposals are meant to follow in their usual order. That would break rule
-  12 when shared reasons link the named proposal to others, and an unlinked one is to their left. So
-  its linked proposals come with it: if the map has `a b c`, and `b` and `c` share a reason,
-  `--first c` gives `c b a`, and not `c a b`. That puts rule 12 first. Is that right?
+- Only direction marks and the byte-order mark are dropped after a comment's `#`. Another invisible
+  character there, such as a zero-width space (U+200B), makes it an ordinary comment, so the post's
+  connections go to the point above. Should every invisible character be dropped?
 
 ## Rules that must always hold
 1. An objection counts against a point only while the objection itself stands.
@@ -18,7 +17,8 @@
    of those wholly to its left and another wholly to its right. That holds whatever they're named,
    and whatever else it supports or challenges.
 9. The same posts in any order give the same map, byte for byte.
-10. Commenting out a post's first line never gives its connections to another point.
+10. Commenting out a post's first line never gives its connections to another point. But a comment
+    with a mistyped first line, or with a remark before that line, is an ordinary comment.
 11. Saving never destroys a debate, however it's written or encoded.
 12. No proposal comes between two that share a reason, unless shared reasons link it to them. A shared
     reason (rule 8) links all the proposals that it directly supports, and those that are linked,
@@ -58,12 +58,13 @@
 - Points that support only each other are unresolved, like any other circle.
 - A point that rule 8 doesn't place, and that bears on several proposals, goes between them, even an
   objection. Points that lead to no proposal go at the right.
+- A bracket may draw a member into another column than it would have alone, so long as rule 8 holds.
 - The points of a circle share a row, apart from proposals, and their lines loop below the cards.
   With `--width`, they may take several rows, and so may the members of a bracket.
 - A point that's level with what it bears on only because of a bracket may stay level with it when
   the map is stacked, or go below it, but never above.
 - A stacked map is the shortest of those that were tried, and not always the shortest there could be.
-  So a little more width can now and then give a slightly taller map.
+  So more width can give a taller map, and sometimes a much taller one.
 - The least width isn't always the least there could be. Very rarely, a larger width draws a page
   that's narrower than it.
 - In a stacked column, short threads tend to come before long ones, whatever their order across the

@@ -54,6 +54,15 @@ refused, so comment those out too. Other comments change nothing.
 Files can be joined, as by `cat`. A byte-order mark is ignored at the start of a line, and among a
 comment's leading `#`s and spaces. Anywhere else it's refused, since a line break may be missing.
 
+There are three limits, and none of them gives a warning:
+- A comment with a mistyped first line, as in `# point damp walls: …`, or with a remark before that
+  line, as in `# withdrawn: point damp: …`, is an ordinary comment. The connections below it go to the
+  point above.
+- Files without a byte-order mark need a final line break to be joined. Otherwise the next file's first
+  line becomes part of the last one.
+- The first colon and space end a heading, even within an author. So `point b by Ana (re: rent): …` has
+  the author `Ana (re`.
+
 ## What stands
 
 - A point is **answered** if an objection to it holds, or if it was given reasons and all have failed.
@@ -146,8 +155,8 @@ Proved of `--first` (src/debate.stet, src/line_up.stet):
 No proof covers reading the text, or what the finished map or list shows. These are only tested:
 - Reading the text and the options, which debates are accepted or refused, and that a connection
   which is stated twice appears once.
-- That commenting out a post's first line never gives its connections to another point. If that line
-  has a mistake in it, it's an ordinary comment, and the connections do go to the point above.
+- That commenting out a post's first line never gives its connections to another point, within the
+  limit above, and that a byte-order mark inside a line is refused.
 - That the map and the list show the right statuses, and the notes that say why. Generated debates
   are compared with a separate model of the rules.
 - That the same posts in any order give the same debate, and the same map byte for byte.
@@ -163,6 +172,7 @@ No proof covers reading the text, or what the finished map or list shows. These 
   - Each leg has a stud and nothing else does, and each card names just the brackets that it's in.
   - Each tip points at its card, or at a ring that's on the challenged line and no other.
   - Each line and bracket has its status's dashes, and no support has the color of a challenge.
+- That wrapping loses nothing, and keeps to plain spaces unless a word is too long.
 - That wrapping reorders nothing. Chromium shows 900 generated texts that mix directions, and each
   line is compared with its own paragraph (test/word_order.py, which is skipped without Chromium).
   No other viewer is tried.
