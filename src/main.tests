@@ -502,6 +502,17 @@ test "any saved map or list is replaced, even if its title is one of its posts" 
   })
 }
 
+test "a list is replaced even if its points are named like the words of a note" with scenarios {
+  names: List<Text> = ["a", "and", "by", "others"]
+  partners = each("", " with a + and + others")
+  points = names.map(name => "point {name}: T\n  challenges x{partners}\n")
+  with_tool(() => {
+    run = run_command("--text", input: "point x: X\n{points.join("")}")
+    expect run.exit_code == 0
+    check_replaced(run.stdout)
+  })
+}
+
 test "an empty file or an earlier list is replaced" with scenarios {
   with_tool(() => check_replaced(each("", old_list)))
 }

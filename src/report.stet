@@ -45,7 +45,7 @@ fn is_subject(text: Str) -> Bool {
 fn is_note(text: Str) -> Bool {
   for opening in ["answered by ", "falls with ", "waits on "] {
     names = text.strip_prefix(opening) else continue
-    return names.trim_suffix(" others").replace(" and ", ", ").split_text(", ").all(is_subject)
+    return names.split(' ').all(word => word is "+" | "->" or posts.is_name(word.trim_suffix(",")))
   }
 
   text == "none of its reasons holds"
