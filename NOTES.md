@@ -1,49 +1,42 @@
 # Notes
 
-## Open questions about the spec
-- Only direction marks and the byte-order mark are dropped after a comment's `#`. Another invisible
-  character there, such as a zero-width space (U+200B), makes it an ordinary comment, so the post's
-  connections go to the point above. Should every invisible character be dropped?
-
 ## Rules that must always hold
 1. An objection counts against a point only while the objection itself stands.
 2. Joint reasons fail together if any one falls.
 3. A circular dispute that nothing settles stays unresolved.
-4. The order of posting never changes a point's status.
+4. The same posts in any order give the same statuses, and the same map byte for byte.
 5. Every point appears once, and no card or line hides it.
 6. An objection to a connection ends on that connection's line, and joint reasons share one bracket.
 7. Proposals are side by side in the top row, even one that supports others.
 8. Any other point that directly supports two or more proposals, alone or as a joint reason, has one
    of those wholly to its left and another wholly to its right. That holds whatever they're named,
    and whatever else it supports or challenges.
-9. The same posts in any order give the same map, byte for byte.
-10. Commenting out a post's first line never gives its connections to another point. But a comment
-    with a mistyped first line, or with a remark before that line, is an ordinary comment.
-11. Saving never destroys a debate, however it's written or encoded.
-12. No proposal comes between two that share a reason, unless shared reasons link it to them. A shared
-    reason (rule 8) links all the proposals that it directly supports, and those that are linked,
-    directly or through each other, sit together.
+9. No proposal comes between two that share a reason, unless shared reasons link it to them. A shared
+   reason (rule 8) links all the proposals that it directly supports, and those that are linked,
+   directly or through each other, sit together.
+10. Commenting out a post's first line never gives its connections to another point, within the limits
+    that README.md gives for comments.
+11. Saving never destroys a debate, however it's written or encoded, unless the file also has the form
+    of a saved list, as README.md describes.
+12. Wrapping never loses or reorders a word. Each line of a card or the title reads as it would in a
+    browser's paragraph with the same breaks, within the limit that README.md gives for override marks.
 13. A map is never wider than `--width`, and never fits by shrinking, hiding or dropping anything.
-14. Fitting a map changes no status and breaks none of these rules. The proposals keep their order,
-    each point keeps its shaded column, and a point that was below what it bears on stays below it.
-15. A map that already fits is the same, byte for byte, as without `--width`.
-16. A map has one least width, which may depend on `--first`. Every smaller width is refused with that
+14. A map has one least width, which may depend on `--first`. Every smaller width is refused with that
     number, and it and every larger one work. It's no more than each shaded column needs for one card
     across and its lines, and no more than the page that's drawn at that width.
-17. The proposal that `--first` names is the leftmost on the map, with its shaded column, and the first
+15. The proposal that `--first` names is the leftmost on the map, with its shaded column, and the first
     in the list.
-18. Choosing it changes no status, loses no point or line, and breaks none of these rules. The other
-    proposals keep their order, except on a map where rule 12 brings its linked ones ahead of the rest.
-19. A map or a list in which that proposal already comes first is the same, byte for byte, as without
-    `--first`.
-20. Wrapping never loses or reorders a word. Each line of a card or the title reads as it would in a
-    browser's paragraph with the same breaks.
+16. Neither `--width` nor `--first` changes a status, loses a point or a line, or breaks any of these
+    rules. The proposals that `--first` doesn't name keep their order, except on a map where rule 9
+    brings its linked ones ahead of the rest. Fitting keeps each point in its shaded column, and below
+    whatever it bears on and was below before.
+17. A `--width` that the map already fits, or a `--first` that names the proposal which already leads,
+    gives the same output byte for byte.
 
 ## Other rules that a user would notice
-- A point that was given reasons is answered once all of them fail.
 - When a joint reason falls, the bracket fails, and its partners keep their own status.
 - Proposals don't rule each other out unless one challenges another, so several can stand at once.
-- As far as rule 12 allows, proposals that share the most points become neighbors, and ties in the
+- As far as rule 9 allows, proposals that share the most points become neighbors, and ties in the
   layout go by name. In that count, a point that supports several proposals is shared by just the
   first and last of those by name.
 - Any line break ends a line: LF, CR, CR LF, a vertical tab, a form feed, U+0085, U+2028 or U+2029.
@@ -76,12 +69,11 @@
   in one part of its target, become the first two and a count, as in `b + c and 2 others`.
 - A ring marks the line that an objection challenges. In a tangle, another line may cross the diamond
   beside it, but never the ring.
-- A line that would be shown out of order gets invisible direction marks, which are copied with its
-  text. That includes one in which only a sign would move, as in `C++`. Other lines get none.
-- A saved map or list replaces the old file whole or not at all.
+- Only a line that would be shown out of order gets invisible direction marks, which are copied with
+  its text. That includes one in which only a sign would move, as in `C++`.
 - A file has a list's form if it's UTF-8 with LF line ends, and holds just headings and rows as the
-  program words them, below any one line as a title. That title may read as a post. A map has the
-  program's own opening and elements, with any sizes and styles, and no line that reads as a post.
+  program words them, with or without a title. A map has the program's own opening and elements, with
+  any sizes and styles, and no line that reads as a post.
 - A file that can't be read to check its form is left alone, with exit 3.
 - `-o /dev/stdout` or `/dev/stderr`, or a link to one, adds to a file that the stream is redirected
   to, unless that has a line that reads as a post.

@@ -16,8 +16,9 @@ too small, input that it can't read or a file that it won't replace, and with 3 
 output.
 
 `-o` only replaces a file that's empty, or that has the form of a map or a list that `argmap` saves.
-It leaves any other file as it was, and says that it `would overwrite` it. Devices and pipes are
-just written to.
+It replaces that file whole or not at all. It leaves any other file as it was, and says that it
+`would overwrite` it. Devices and pipes are just written to. A list's title can be any line, so one
+post, a blank line and an untitled list count as a list, and `-o` replaces them.
 
 ## Writing a debate
 
@@ -54,10 +55,12 @@ refused, so comment those out too. Other comments change nothing.
 Files can be joined, as by `cat`. A byte-order mark is ignored at the start of a line, and among a
 comment's leading `#`s and spaces. Anywhere else it's refused, since a line break may be missing.
 
-There are three limits, and none of them gives a warning:
+There are four limits, and none of them gives a warning:
 - A comment with a mistyped first line, as in `# point damp walls: …`, or with a remark before that
   line, as in `# withdrawn: point damp: …`, is an ordinary comment. The connections below it go to the
   point above.
+- After a comment's `#`, the only invisible characters that are dropped are spaces, direction marks
+  and the byte-order mark. Any other, such as a zero-width space (U+200B), makes an ordinary comment too.
 - Files without a byte-order mark need a final line break to be joined. Otherwise the next file's first
   line becomes part of the last one.
 - The first colon and space end a heading, even within an author. So `point b by Ana (re: rent): …` has
@@ -80,7 +83,8 @@ member, and that card names the bracket in small print, as in `supports move wit
 
 The first letter of the title or of a point's text decides which side it's set from. If that letter
 is Arabic or Hebrew, all its lines are set from the right. Everything else is set from the left.
-Where directions are mixed, a wrapped line reads as it would in a browser's paragraph.
+Where directions are mixed, a wrapped line reads as it would in a browser's paragraph. Very rarely,
+a line of a text that has its own override marks is shown differently.
 
 The title and a point's text aren't wrapped at a no-break space (U+00A0, U+202F or U+2007). Words so
 joined that are too long for a line are broken as a long word is. Anywhere else, and in the list,
@@ -156,7 +160,7 @@ No proof covers reading the text, or what the finished map or list shows. These 
 - Reading the text and the options, which debates are accepted or refused, and that a connection
   which is stated twice appears once.
 - That commenting out a post's first line never gives its connections to another point, within the
-  limit above, and that a byte-order mark inside a line is refused.
+  limits above, and that a byte-order mark inside a line is refused.
 - That the map and the list show the right statuses, and the notes that say why. Generated debates
   are compared with a separate model of the rules.
 - That the same posts in any order give the same debate, and the same map byte for byte.
