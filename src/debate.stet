@@ -3,7 +3,7 @@
 part proofs/debate
 
 import unicode
-import ./posts { Mistake, Post, Relation, Stance, Thread }
+import ./posts { Mistake, Post, Relation, Stance, Transcript }
 
 pub data Point {
   name: Text,
@@ -296,18 +296,18 @@ spec fn Point.is_from(self, post: Post) -> Bool {
     and @is_proposal == post.is_proposal
 }
 
-pub fn Debate.new(thread: Thread) -> Debate {
+pub fn Debate.new(transcript: Transcript) -> Debate {
   // Each post is one point, and no two points have the same name.
-  claim if succeeds { result.points.size == thread.posts.size }
+  claim if succeeds { result.points.size == transcript.posts.size }
   claim if succeeds {
-    every post in thread.posts {
+    every post in transcript.posts {
       any point in result.points { point.is_from(post) }
     }
   }
 
   claim if succeeds {
     every point in result.points {
-      any post in thread.posts { point.is_from(post) }
+      any post in transcript.posts { point.is_from(post) }
     }
   }
 
@@ -319,7 +319,7 @@ pub fn Debate.new(thread: Thread) -> Debate {
 
   // The connections are just those that the posts state.
   claim if succeeds {
-    every post in thread.posts {
+    every post in transcript.posts {
       every relation in post.relations {
         any connection in result.connections { result.says(connection, post, relation) }
       }
@@ -328,14 +328,14 @@ pub fn Debate.new(thread: Thread) -> Debate {
 
   claim if succeeds {
     every connection in result.connections {
-      any post in thread.posts {
+      any post in transcript.posts {
         any relation in post.relations { result.says(connection, post, relation) }
       }
     }
   }
 
-  var debate = Debate { title: thread.title, points: [] }, ids = Map<Text, Size>()
-  sorted = thread.posts.sorted_by(each => unicode.name_key(each.name))
+  var debate = Debate { title: transcript.title, points: [] }, ids = Map<Text, Size>()
+  sorted = transcript.posts.sorted_by(each => unicode.name_key(each.name))
   for at, post in sorted {
     invariant debate.points.size == at
       and every id, point in debate.points { point.is_from(sorted[id]) }
@@ -358,10 +358,10 @@ pub fn Debate.new(thread: Thread) -> Debate {
     })
   }
 
-  statements = resolve_all(ids, thread.posts)
+  statements = resolve_all(ids, transcript.posts)
   debate.connect_all(statements)
   prove is_index_of(ids, debate.points)
-  prove every post in thread.posts {
+  prove every post in transcript.posts {
     every relation in post.relations {
       any connection in debate.connections { debate.says(connection, post, relation) }
     }

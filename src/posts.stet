@@ -23,8 +23,42 @@ pub data Post {
   relations: List<Relation> = [],
 }
 
-pub data Thread { title: Text? = none, posts: List<Post> = [] }
+// A debate as it was written.
+pub data Transcript { title: Text? = none, posts: List<Post> = [] }
 pub data Mistake { line: Int, message: Text }
+
+type PostKind = proposal | point
+
+// A file may begin with this, and so may any line once files are joined.
+const byte_order_mark: Char = '\u{feff}'
+
+fn is_no_break_space(c: Char) -> Bool { c is '\u{a0}' | '\u{202f}' | '\u{2007}' }
+
+// Drops the byte-order marks that begin the line, and leaves one space between its words. That's a
+// no-break space if there was no other kind. The rest of this module reads lines in this form.
+fn tidy(written: Str) -> Text {
+  (_, unmarked) = unicode.split_prefix_where(written, c => c == byte_order_mark)
+  var tidied = "", gap: Char? = none
+  for c in unicode.trim_where(unmarked, c => c.is_space()).chars {
+    if c.is_space() {
+      gap = if is_no_break_space(c) { gap else c } else { ' ' }
+    } else {
+      if gap.take() is some(space) { tidied.push_char(space) }
+      tidied.push_char(c)
+    }
+  }
+
+  tidied
+}
+
+// Returns the first word, and all that follows the space after it.
+fn cut_word(text: Str) -> (Str, Str) {
+  (word, rest) = unicode.split_prefix_where(text, c => not c.is_space())
+  (word, unicode.split_prefix_where(rest, c => c.is_space()).1)
+}
+
+// Only a title and a post's text keep their no-break spaces.
+fn with_plain_spaces(text: Str) -> Text { unicode.words(text).join(" ") }
 
 fn is_name_char(c: Char) -> Bool {
   c is '-' | '_'
@@ -54,7 +88,8 @@ fn read_names(line: Int, text: Str) -> List<Text> {
 }
 
 fn read_relation(line: Int, stance: Stance, text: Str) -> Relation {
-  (chain, joined) = text.cut_text(" with ")
+  plain = with_plain_spaces(text)
+  (chain, joined) = plain.cut_text(" with ")
   target = chain.split_text("->").map(group => read_names(line, group))
   if target[target.size - 1].size > 1 {
     fail Mistake { line, message: "a line has one target, so give each point a line of its own" }
@@ -71,47 +106,37 @@ fn read_relation(line: Int, stance: Stance, text: Str) -> Relation {
   Relation { line, stance, target, partners }
 }
 
-// A colon only ends the heading if a space follows it, so that an author can add a time.
-fn read_post(line: Int, kind: Str, rest: Str) -> Post {
-  (heading, some(text)) = rest.cut_text(": ") else fail Mistake {
+// Returns a post's heading and its text. A colon only ends the heading if a space follows it, so
+// that an author can add a time.
+fn cut_heading(post: Str) -> (Str, Str)? {
+  var at = 0
+  loop {
+    colon = at + (try post[at..].find(':'))
+    at = colon + 1
+    (spaces, text) = unicode.split_prefix_where(post[at..], c => c.is_space())
+    if not spaces.is_empty() { return (post[..colon], text) }
+  }
+}
+
+fn read_post(line: Int, kind: PostKind, rest: Str) -> Post {
+  (heading, text) = cut_heading(rest) else fail Mistake {
     line,
-    message: "expected '{kind} NAME: TEXT' or '{kind} NAME by AUTHOR: TEXT'",
+    message: "expected '{kind.name} NAME: TEXT' or '{kind.name} NAME by AUTHOR: TEXT'",
   }
 
-  (name, author) = heading.trim().cut_text(" by ")
-  Post { line, is_proposal: kind == "proposal", name: read_name(line, name), author, text }
+  plain = with_plain_spaces(heading)
+  (name, author) = plain.cut_text(" by ")
+  Post { line, is_proposal: kind == :proposal, name: read_name(line, name), author, text }
 }
 
-// A file may begin with this, and so may any line once files are joined.
-const byte_order_mark: Char = '\u{feff}'
-
-fn is_no_break_space(c: Char) -> Bool { c is '\u{a0}' | '\u{202f}' | '\u{2007}' }
-
-// Drops the byte-order marks that begin the line, and leaves one space between its words. That's a
-// no-break space if there was no other kind.
-fn tidy(written: Str) -> Text {
-  (_, unmarked) = unicode.split_prefix_where(written, c => c == byte_order_mark)
-  var tidied = "", gap: Char? = none
-  for c in unicode.trim_where(unmarked, c => c.is_space()).chars {
-    if c.is_space() {
-      gap = if is_no_break_space(c) { gap else c } else { ' ' }
-    } else {
-      if gap.take() is some(space) { tidied.push_char(space) }
-      tidied.push_char(c)
-    }
-  }
-
-  tidied
+fn is_first_line_of_post(text: Str) -> Bool {
+  (keyword, rest) = cut_word(text)
+  kind = PostKind.from_name(keyword) else return false
+  _ = read_post(1, kind, rest) catch _ { return false }
+  true
 }
 
-// Returns the words that end a tidied line, with their no-break spaces put back.
-fn as_written(ending: Str, tidied: Str) -> Text {
-  var written = ""
-  for c in tidied.char_list().last_items(ending.char_count()) { written.push_char(c) }
-  written
-}
-
-// Returns a comment's words, or none if the tidied line isn't a comment.
+// Returns a comment's words, or none if the line isn't a comment.
 fn comment_in(text: Str) -> Str? {
   if not text.starts_with("#") { return none }
   unicode.split_prefix_where(
@@ -121,32 +146,31 @@ fn comment_in(text: Str) -> Str? {
 }
 
 type Reader {
-  thread: Thread = Thread {},
+  transcript: Transcript = Transcript {},
   // Where the latest post begins, if that line is commented out.
   commented_out: Int? = none,
 }
 
-fn is_first_line_of_post(text: Str) -> Bool {
-  var reader = Reader {}
-  reader.add_line(1, text) catch _ { return false }
-  not reader.thread.posts.is_empty()
-}
+fn Reader.add_line(edit self, line: Int, text: Str) {
+  comment = comment_in(text)
+  if (comment else text).contains("{byte_order_mark}") {
+    fail Mistake {
+      line,
+      message: "there's a byte-order mark inside the line, so a line break may be missing",
+    }
+  }
 
-fn Reader.add_line(edit self, line: Int, tidied: Str) {
-  text = unicode.words(tidied).join(" ")
   if text.is_empty() { return }
 
-  (keyword, after) = text.cut(' ')
-  rest = after else ""
-  if comment_in(text) is some(comment) {
-    if is_first_line_of_post(comment) { @commented_out = line }
+  (keyword, rest) = cut_word(text)
+  if comment is some(words) {
+    if is_first_line_of_post(words) { @commented_out = line }
   } else if keyword == "title:" {
-    if @thread.title is not none { fail Mistake { line, message: "there's already a title" } }
+    if @transcript.title is not none { fail Mistake { line, message: "there's already a title" } }
     if rest.is_empty() { fail Mistake { line, message: "the title is empty" } }
-    @thread.title = as_written(rest, tidied)
-  } else if keyword is "proposal" | "point" {
-    post = read_post(line, keyword, rest)
-    @thread.posts.push(Post { ..post, text: as_written(post.text, tidied) })
+    @transcript.title = rest
+  } else if PostKind.from_name(keyword) is some(kind) {
+    @transcript.posts.push(read_post(line, kind, rest))
     @commented_out = none
   } else if Stance.from_name(keyword) is some(stance) {
     if @commented_out is some(start) {
@@ -156,7 +180,7 @@ fn Reader.add_line(edit self, line: Int, tidied: Str) {
       }
     }
 
-    edit post = @thread.posts.last()
+    edit post = @transcript.posts.last()
       else fail Mistake { line, message: "'{keyword}' has to come below a point" }
     post.relations.push(read_relation(line, stance, rest))
   } else {
@@ -176,23 +200,15 @@ fn with_plain_breaks(input: [u8]) -> List<u8> {
   plain
 }
 
-pub fn read(input: [u8]) -> Thread {
+pub fn read(input: [u8]) -> Transcript {
   var reader = Reader {}, line = 0
   for bytes in with_plain_breaks(input).split('\n') {
     line += 1
     written = bytes.utf8() else fail Mistake { line, message: "the line isn't UTF-8" }
-    text = tidy(written)
-    if (comment_in(text) else text).contains("{byte_order_mark}") {
-      fail Mistake {
-        line,
-        message: "there's a byte-order mark inside the line, so a line break may be missing",
-      }
-    }
-
-    reader.add_line(line, text)
+    reader.add_line(line, tidy(written))
   }
 
-  reader.thread
+  reader.transcript
 }
 
 // Whether any line reads as a post's first line. The input may have mistakes, even bytes that

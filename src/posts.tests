@@ -7,7 +7,7 @@ fn mistake_in(input: [u8]) -> Text {
 }
 
 test "reads a title, posts and what they bear on" {
-  thread = read("""
+  transcript = read("""
     title: Where next?
     # A comment.
     proposal move by Ana, Tue 09:30: Move out: it's time.
@@ -16,8 +16,8 @@ test "reads a title, posts and what they bear on" {
       supports move with lease + van
       challenges a+b->c -> stay
     """)
-  expect thread.title == "Where next?"
-  expect thread.posts == [
+  expect transcript.title == "Where next?"
+  expect transcript.posts == [
     Post {
       line: 3,
       is_proposal: true,
@@ -60,18 +60,24 @@ fn white_space(breaks_line: Bool) -> List<Text> {
 const line_ends: List<Text> = white_space(breaks_line: true) + ["\r\n"]
 const spaces: List<Text> = white_space(breaks_line: false)
 
-fn with_plain_spaces(take thread: Thread) -> Thread {
-  thread.title = thread.title.map(title => unicode.words(title).join(" "))
-  for edit post in thread.posts { post.text = unicode.words(post.text).join(" ") }
-  thread
+fn without_no_break_spaces(take transcript: Transcript) -> Transcript {
+  transcript.title = transcript.title.map(title => unicode.words(title).join(" "))
+  for edit post in transcript.posts { post.text = unicode.words(post.text).join(" ") }
+  transcript
 }
 
 test "a no-break space is kept between the words of a title or a text, and no other is" {
   space = spaces[each(0..spaces.size)]
   kept = if space is "\u{a0}" | "\u{202f}" | "\u{2007}" { space } else { " " }
-  thread = read("title:_1_2_\npoint_a_by_Bo_Li:_1_2__3_ 4 _5_".replace("_", space))
-  expect thread.title == "1{kept}2" and thread.posts[0].author == "Bo Li"
-  expect thread.posts[0].text == "1{kept}2{kept}3 4 5"
+  transcript = read("title:_1_2_\npoint_a_by_Bo_Li:_1_2__3_ 4 _5_".replace("_", space))
+  expect transcript.title == "1{kept}2" and transcript.posts[0].author == "Bo Li"
+  expect transcript.posts[0].text == "1{kept}2{kept}3 4 5"
+}
+
+test "a heading ends at the first colon that any space follows" {
+  space = spaces[each(0..spaces.size)]
+  post = read("point a by Bo, 09:30::_One:_two".replace("_", space)).posts[0]
+  expect post.author == "Bo, 09:30:" and unicode.words(post.text) == ["One:", "two"]
 }
 
 test "any line breaks and spaces give the same posts, on the same lines" (seed: u32) {
@@ -82,7 +88,7 @@ test "any line breaks and spaces give the same posts, on the same lines" (seed: 
     varied.add(line_ends[rng.below(line_ends.size)])
   }
 
-  expect with_plain_spaces(read(varied)) == read(plain)
+  expect without_no_break_spaces(read(varied)) == read(plain)
 }
 
 // Two come together where one of the joined files was empty.
@@ -169,6 +175,10 @@ test "a comment that only begins like a post changes nothing" {
   remark =
     each("", "point", "point b:", "point of order: no", "Point b: B", "see point b: B", "title: T")
   expect read("point a: A\n# {remark}\nsupports a") == read("point a: A\n\nsupports a")
+}
+
+test "a zero-width space makes an ordinary comment" {
+  expect read("point a: A\n#\u{200b} point b: B\nsupports a") == read("point a: A\n\nsupports a")
 }
 
 test "a name can be in any script" {
