@@ -8,6 +8,7 @@ import ./grid { TooNarrow }
 import ./outcome { Outcome }
 import ./posts { Mistake }
 import ./report
+import ./saving { Destination }
 import ./svg
 
 // Nothing is saved to a file unless the latest look at it allowed that, and there's no other way to
@@ -61,25 +62,20 @@ const standard_streams: List<Text> = [
   "/dev/stdout", "/dev/stderr", "/dev/fd/1", "/dev/fd/2", "/proc/self/fd/1", "/proc/self/fd/2",
 ]
 
-// Such a stream may be redirected to a file, which is then added to and not replaced.
 fn is_standard_stream(file: Path) -> Bool {
   if standard_streams.has(file.display()) { return true }
   file_details.metadata(file, follow: false)?.kind == :link
     and standard_streams.has(file_details.link_target(file).utf8_lossy())
 }
 
-// A debate can be written and encoded in any number of ways, so this looks for what the program
-// saves. It goes by what the file holds, since a pipe doesn't say which files it was filled from.
-fn may_write(file: Path) -> Bool {
-  stat = io.stat(file) else return true
-  if stat.kind != :file { return true }
+fn look_at(file: Path) -> Destination {
+  stat = io.stat(file) else return :missing
+  if stat.kind != :file { return :not_a_file }
   contents = io.read(file)
-
-  // Of all that the program saves, only a list's title can read as a post.
-  if report.is_list(contents) { return true }
-  if posts.has_any(contents) { return false }
-  contents.is_empty() or svg.is_map(contents) or is_standard_stream(file)
+  if is_standard_stream(file) { :redirected_stream(contents) } else { :file(contents) }
 }
+
+fn may_write(file: Path) -> Bool { saving.allows(look_at(file)) }
 
 fn write_output(out: Path?, output: Str) {
   if out is some(file) and not may_write(file) {

@@ -132,6 +132,18 @@ pub fn Outcome.of(debate: Debate) -> Outcome {
   Outcome { points, connections }
 }
 
+// The words of the notes. saving.stet knows a saved list by these, so rewording one stops `-o` from
+// replacing the lists that were saved before.
+pub table Blame | opening: Str {
+  answered_by   | "answered by "
+  falls_with    | "falls with "
+  waits_on      | "waits on "
+}
+
+pub const unfounded_note = "none of its reasons holds"
+
+fn Blame.note(self, names: [Text]) -> Text { "{@opening}{list_briefly(names)}" }
+
 // Names each of these connections that has the status. Its sources are name enough, unless they all
 // stand and it's the connection itself that's in doubt.
 fn Outcome.names_with(self, debate: Debate, ids: [Size], status: Status) -> List<Text> {
@@ -152,11 +164,7 @@ pub fn Outcome.point_note(self, debate: Debate, id: Size) -> Text? {
     :standing => none
     :answered => {
       answers = @names_with(debate, point.objections, :standing)
-      if answers.is_empty() {
-        "none of its reasons holds"
-      } else {
-        "answered by {list_briefly(answers)}"
-      }
+      if answers.is_empty() { unfounded_note } else { Blame.answered_by.note(answers) }
     }
     :unresolved => {
       var open = @names_with(debate, point.objections, :unresolved)
@@ -164,7 +172,7 @@ pub fn Outcome.point_note(self, debate: Debate, id: Size) -> Text? {
         open.append(@names_with(debate, point.reasons, :unresolved))
       }
 
-      "waits on {list_briefly(open)}"
+      Blame.waits_on.note(open)
     }
   }
 }
@@ -178,12 +186,12 @@ pub fn Outcome.connection_note(self, debate: Debate, id: Size) -> Text? {
     .map(source => debate.points[source].name)
   match status {
     :standing => none
-    :answered if not sources.is_empty() => "falls with {list_briefly(sources)}"
-    :answered => "answered by {list_briefly(@names_with(debate, connection.objections, :standing))}"
+    :answered if not sources.is_empty() => Blame.falls_with.note(sources)
+    :answered => Blame.answered_by.note(@names_with(debate, connection.objections, :standing))
     :unresolved => {
       // One of its own sources may be challenging it.
       open = Set.of(sources + @names_with(debate, connection.objections, :unresolved))
-      "waits on {list_briefly(open.keys())}"
+      Blame.waits_on.note(open.keys())
     }
   }
 }

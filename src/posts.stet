@@ -36,7 +36,7 @@ fn is_no_break_space(c: Char) -> Bool { c is '\u{a0}' | '\u{202f}' | '\u{2007}' 
 
 // Drops the byte-order marks that begin the line, and leaves one space between its words. That's a
 // no-break space if there was no other kind. The rest of this module reads lines in this form.
-fn tidy(written: Str) -> Text {
+pub fn tidy(written: Str) -> Text {
   (_, unmarked) = unicode.split_prefix_where(written, c => c == byte_order_mark)
   var tidied = "", gap: Char? = none
   for c in unicode.trim_where(unmarked, c => c.is_space()).chars {
@@ -129,7 +129,8 @@ fn read_post(line: Int, kind: PostKind, rest: Str) -> Post {
   Post { line, is_proposal: kind == :proposal, name: read_name(line, name), author, text }
 }
 
-fn is_first_line_of_post(text: Str) -> Bool {
+// The line has to be tidied.
+pub fn is_first_line_of_post(text: Str) -> Bool {
   (keyword, rest) = cut_word(text)
   kind = PostKind.from_name(keyword) else return false
   _ = read_post(1, kind, rest) catch _ { return false }
@@ -194,7 +195,7 @@ fn Reader.add_line(edit self, line: Int, text: Str) {
 // Besides LF, these end a line. Text that's pasted from a word processor or a design tool has them.
 const line_breaks: List<Text> = ["\r\n", "\r", "\u{b}", "\u{c}", "\u{85}", "\u{2028}", "\u{2029}"]
 
-fn with_plain_breaks(input: [u8]) -> List<u8> {
+pub fn with_plain_breaks(input: [u8]) -> List<u8> {
   var plain = copy input
   for line_break in line_breaks { plain = plain.replace(line_break, "\n") }
   plain
@@ -209,10 +210,4 @@ pub fn read(input: [u8]) -> Transcript {
   }
 
   reader.transcript
-}
-
-// Whether any line reads as a post's first line. The input may have mistakes, even bytes that
-// aren't UTF-8, or not be a debate at all.
-pub fn has_any(input: [u8]) -> Bool {
-  with_plain_breaks(input).split('\n').any(line => is_first_line_of_post(tidy(line.utf8_lossy())))
 }

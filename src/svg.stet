@@ -1,4 +1,4 @@
-// Draws the whole map.
+// Draws the whole map. saving.stet knows a saved map by its opening and the kinds of its elements.
 import markup
 import ./card { Card, Paragraph }
 import ./debate { Debate }
@@ -114,29 +114,4 @@ pub fn draw(
 
     """
   page.xml()
-}
-
-// The elements that a map has inside its `svg`.
-const element_names: List<Text> = ["title", "style", "g", "rect", "circle", "path", "text", "tspan"]
-
-fn is_own_tag(tag: Str) -> Bool {
-  element_names.has(tag.trim_prefix("/").cut('>').0.cut(' ').0)
-}
-
-fn is_markup_or_style(line: Str) -> Bool {
-  line.is_empty()
-    or (line.starts_with("<") and line.ends_with(">"))
-    or ((line.starts_with(".") or line.starts_with("text ")) and line.ends_with("}"))
-}
-
-// Whether this has the form that `draw` gives. It leaves the styles and the sizes open, so that a
-// map which an earlier version saved still counts.
-pub fn is_map(contents: [u8]) -> Bool {
-  text = contents.utf8() else return false
-  inside = text.strip_prefix("<svg xmlns='http://www.w3.org/2000/svg' width='")
-      ?.strip_suffix("</svg>\n")
-    else return false
-  inside.contains("</style>\n<rect class='page' ")
-    and inside.split('<').list()[1..].all(is_own_tag)
-    and text.lines().all(is_markup_or_style)
 }
