@@ -1,6 +1,6 @@
 // Places the cards, the risers and the lanes' edges across the page, on a grid of narrow columns.
 import ./debate { Debate }
-import ./gutters
+import ./gutters { Track }
 import ./packing { Block, Packing, Room }
 import ./plan { Plan }
 import ./risers { Riser }
@@ -79,8 +79,7 @@ fn make_blocks(debate: Debate, plan: Plan, risers: [Riser]) -> List<Block> {
 
 // The blocks that need room in a row, from left to right. That leaves out the risers that keep to
 // one gap.
-fn Board.first_order(self, ranks: [Int]) -> List<Size> {
-  tracks = gutters.assign(@debate, @plan, @risers, ranks)
+fn Board.first_order(self, ranks: [Int], tracks: [Track?]) -> List<Size> {
   var keyed = List<((Int, Int, Int), Size)>()
   for id, spot in @plan.spots { keyed.push(((spot.lane, ranks[id], -1), id)) }
   for at, riser in @risers {
@@ -168,9 +167,9 @@ fn Board.riser_wish(self, riser: Riser) -> (Int, Int) {
   }
 }
 
-// Risers that cross a row take the nearest free column. Then the others are slipped in, which only
-// moves a card if a gap is too crowded.
-fn Board.place_risers(edit self, packing: Packing) {
+// Risers that cross a row take the nearest free column. The others go where they'd like, so they
+// may crowd a gap. Returns the packing of all the blocks, by which they can be parted.
+fn Board.place_risers(edit self, packing: Packing) -> Packing {
   first = @first_riser()
   var wishes = List<Int?>.filled(@blocks.size, none), ties = List.filled(@blocks.size, 0)
   for at, riser in @risers {
@@ -181,30 +180,57 @@ fn Board.place_risers(edit self, packing: Packing) {
 
   @positions = packing.spread_within(wishes, @room(id => not first <= id < @first_edge()))
   by_column = List<Size>.filled_by(@blocks.size, id => id).sorted_by(id => (@middle(id), ties[id]))
-  crowded = Packing.of(@blocks, by_column)
-  if @plan.stacked_lanes.is_empty() {
-    @positions = crowded.spread(@positions)
-    return
-  }
-
-  // A stacked map only grows if its lines can't make way for each other within its edges.
-  last = @blocks.size - 1
-  @positions[last] = max(@positions[last], crowded.push_right(List.filled(@blocks.size, 0))[last])
-  @positions = crowded.spread_within(@positions.map(position => some(position)), @room(_ => false))
+  Packing.of(@blocks, by_column)
 }
 
-// `ranks` has each point's place in the order from left to right.
-pub fn Columns.of(debate: Debate, plan: Plan, risers: [Riser], ranks: [Int]) -> Columns {
+// Returns the board, and the packing that `place_risers` gives.
+fn place_all(
+  debate: Debate,
+  plan: Plan,
+  risers: [Riser],
+  ranks: [Int],
+  tracks: [Track?],
+) -> (Board, Packing) {
   var board = Board { debate, plan, risers, blocks: make_blocks(debate, plan, risers) }
-  packing = Packing.of(board.blocks, board.first_order(ranks))
+  packing = Packing.of(board.blocks, board.first_order(ranks, tracks))
   board.place_cards(packing)
-  board.place_risers(packing)
+  crowded = board.place_risers(packing)
+  (board, crowded)
+}
 
-  origin = board.positions.min() else 0
-  for edit position in board.positions { position -= origin }
+fn Board.into_columns(take self) -> Columns {
+  origin = @positions.min() else 0
+  for edit position in @positions { position -= origin }
   Columns {
-    cards: List.filled_by(debate.points.size, id => board.span(id)),
-    risers: board.positions[board.first_riser()..board.first_edge()],
-    edges: board.positions[board.first_edge()..],
+    cards: List.filled_by(@debate.points.size, id => @span(id)),
+    risers: @positions[@first_riser()..@first_edge()],
+    edges: @positions[@first_edge()..],
   }
+}
+
+// The lines in a crowded gap spread out evenly, and push the cards and the edges aside. `ranks` has
+// each point's place in the order from left to right.
+pub fn Columns.loose(debate: Debate, plan: Plan, risers: [Riser], ranks: [Int]) -> Columns {
+  var (board, crowded) =
+    place_all(debate, plan, risers, ranks, List<Track?>.filled(risers.size, none))
+  board.positions = crowded.spread(board.positions)
+  board.into_columns()
+}
+
+// The outer edges only move if the lines can't make way for each other between them. A riser that
+// has a track keeps to it.
+pub fn Columns.tight(
+  debate: Debate,
+  plan: Plan,
+  risers: [Riser],
+  ranks: [Int],
+  tracks: [Track?],
+) -> Columns {
+  var (board, crowded) = place_all(debate, plan, risers, ranks, tracks)
+  last = board.blocks.size - 1
+  packed = crowded.push_right(List.filled(board.blocks.size, 0))
+  board.positions[last] = max(board.positions[last], packed[last])
+  board.positions =
+    crowded.spread_within(board.positions.map(position => some(position)), board.room(_ => false))
+  board.into_columns()
 }

@@ -3,7 +3,7 @@ import ./samples { Move, Name, Sample }
 
 fn columns_of(debate: Debate) -> Columns {
   planned = Plan.of(debate)
-  Columns.of(debate, planned, risers.find(debate, planned), order.ranks(debate, planned))
+  Columns.loose(debate, planned, risers.find(debate, planned), order.ranks(debate, planned))
 }
 
 test "a chain of replies is in one straight line" {

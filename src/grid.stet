@@ -1,6 +1,7 @@
 // Puts the map on a grid that's no wider than it's asked to be, by stacking its lanes if need be.
 import ./columns { Columns }
 import ./debate { Debate }
+import ./gutters
 import ./order
 import ./plan { Plan }
 import ./ports { column_width }
@@ -11,15 +12,39 @@ import ./stacking { Stacker }
 // has one, and another for each time that the map's cards and risers go into this.
 const search_budget = 40_000
 
-pub data Grid { plan: Plan, risers: List<Riser>, columns: Columns }
+pub data Grid {
+  plan: Plan,
+  risers: List<Riser>,
+  columns: Columns,
+  // Whether a plus at the end of its bracket is given room even if no two would touch.
+  always_clears_pluses: Bool,
+}
+
 pub data TooNarrow { least_width: Int }
 
 pub fn Grid.width(self) -> Int { @columns.count() * column_width }
 
-fn Grid.of(debate: Debate, take plan: Plan, ranks: [Int]) -> Grid {
+fn Grid.flat(debate: Debate, take plan: Plan, ranks: [Int]) -> Grid {
   upright = risers.find(debate, plan)
-  columns = Columns.of(debate, plan, upright, ranks)
-  Grid { plan, risers: upright, columns }
+  columns = Columns.loose(debate, plan, upright, ranks)
+  Grid { plan, risers: upright, columns, always_clears_pluses: false }
+}
+
+// A stacked map has long lines and little width to spare. So apart from its cards' rows, it differs
+// from a flat one in the four ways below, and in no others.
+fn Grid.stacked(debate: Debate, take plan: Plan, ranks: [Int]) -> Grid {
+  // The top of a line may be many rows up, so an objection joins it near the objection's own card.
+  var upright = risers.find(debate, plan)
+  risers.lower_hooks(debate, edit upright)
+
+  // Lines among the cards would widen a stacked lane, so they run along its sides.
+  tracks = gutters.assign(debate, plan, upright, ranks)
+
+  // If a crowded gap spread out freely, a width that has room for its lines could be refused.
+  columns = Columns.tight(debate, plan, upright, ranks, tracks)
+
+  // A stacked bracket often has one member in its top row, which puts its plus at one end.
+  Grid { plan, risers: upright, columns, always_clears_pluses: true }
 }
 
 // How much the grid is stacked: its last row, and then the sum of all its cards' rows.
@@ -79,7 +104,7 @@ data Search {
 fn Search.new(debate: Debate, flat: Grid, ranks: [Int]) -> Search {
   widths = card_widths(flat)
   stacker = Stacker(debate, flat.plan, ranks, widths)
-  single_file = Grid.of(debate, stacker.plan(no_room(flat.plan)), ranks)
+  single_file = Grid.stacked(debate, stacker.plan(no_room(flat.plan)), ranks)
   steps = find_steps(flat, single_file, widths)
   Search { debate, ranks, stacker, single_file, steps }
 }
@@ -95,7 +120,7 @@ fn Search.widen(self, start: Grid, most_width: Int) -> Grid {
     var fitting = 0, too_many = steps.size + 1
     while fitting + 1 < too_many {
       count = (fitting + too_many) / 2
-      grid = Grid.of(@debate, @stacker.plan(after_steps(rooms, steps[..count])), @ranks)
+      grid = Grid.stacked(@debate, @stacker.plan(after_steps(rooms, steps[..count])), @ranks)
       if grid.width() > most_width {
         too_many = count
       } else {
@@ -132,7 +157,7 @@ fn Search.tightest(self) -> Grid {
 pub spec fn least_width(debate: Debate, first: Size?) -> Int {
   plan = Plan.of(debate, first)
   ranks = order.ranks(debate, plan)
-  flat = Grid.of(debate, plan, ranks)
+  flat = Grid.flat(debate, plan, ranks)
   search = Search(debate, flat, ranks)
   min(flat.width(), min(search.single_file.width(), search.tightest().width()))
 }
@@ -144,7 +169,7 @@ pub fn Grid.within(debate: Debate, first: Size?, most_width: Int) -> Grid {
 
   plan = Plan.of(debate, first)
   ranks = order.ranks(debate, plan)
-  flat = Grid.of(debate, plan, ranks)
+  flat = Grid.flat(debate, plan, ranks)
   if flat.width() <= most_width { return flat }
 
   search = Search(debate, flat, ranks)
@@ -152,6 +177,8 @@ pub fn Grid.within(debate: Debate, first: Size?, most_width: Int) -> Grid {
     return search.widen(search.single_file, most_width)
   }
 
+  // This isn't widened, since it has been already. `tightest` begins by widening the single file to
+  // its own width, which is more than there is here, and never takes a deeper grid after that.
   tightest = search.tightest()
   if tightest.width() > most_width {
     fail TooNarrow { least_width: min(flat.width(), tightest.width()) }

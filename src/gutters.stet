@@ -52,8 +52,6 @@ fn goal_of(debate: Debate, plan: Plan, risers: [Riser], riser: Riser) -> Size {
 // takes the side that its line is heading for, or else the one that's nearer its card.
 pub fn assign(debate: Debate, plan: Plan, risers: [Riser], ranks: [Int]) -> List<Track?> {
   var tracks = List<Track?>.filled(risers.size, none)
-  if plan.stacked_lanes.is_empty() { return tracks }
-
   left_halves = find_left_halves(plan, ranks)
   var gutters = Map<(Size, Bool), List<((Int, Int, Int), Size)>>()
   for id, riser in risers {

@@ -253,7 +253,8 @@ pub fn Layout.of(
 ) -> Layout {
   claim if succeeds { result.width <= most_width }
 
-  Grid { plan, risers: upright, columns } = Grid.within(debate, first, most_width)
+  Grid { plan, risers: upright, columns, always_clears_pluses } =
+    Grid.within(debate, first, most_width)
   ports = Ports.of(debate, plan, upright, columns)
 
   widths = columns.cards.map(card => (card.last - card.first) * column_width)
@@ -267,9 +268,8 @@ pub fn Layout.of(
   var runs = find_runs(debate, upright, ports)
   var levels = find_levels(runs, row_heights, column_count)
 
-  // Stacked brackets often end in a plus. Others seldom do, and only move if two would touch.
   pluses = find_end_pluses(debate, ports, runs)
-  if not plan.stacked_lanes.is_empty() or any_touch(pluses, levels) {
+  if always_clears_pluses or any_touch(pluses, levels) {
     for plus in pluses { runs[plus.run].clearance = 1 }
     levels = find_levels(runs, row_heights, column_count)
   }

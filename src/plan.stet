@@ -15,7 +15,8 @@ pub data Spot {
 }
 
 // `lanes` runs from left to right, and none is empty. `spots` has an entry for each point. A
-// stacked lane is one whose cards may have been moved down to make it narrower.
+// stacked lane is one whose cards may have been moved down to make it narrower. `Grid.stacked` says
+// what else differs in a map that has one.
 pub data Plan { lanes: List<LaneKind>, spots: List<Spot>, stacked_lanes: Set<Size> = Set() }
 
 // The leftmost and rightmost of the proposals that a point belongs with, by their places in the top

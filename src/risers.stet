@@ -19,17 +19,6 @@ pub fn aim(debate: Debate, connection: Size) -> Size {
   }
 }
 
-// An objection to a connection need not follow a long line to its top. It joins that line as low
-// as it can, while still reaching the gaps where its own objections join it.
-fn lower_hooks(debate: Debate, edit stems: [Riser]) {
-  var lowest = stems.map(stem => stem.foot_gap)
-  for id, connection in reverse debate.connections {
-    :connection(target) = connection.target else continue
-    stems[id].top_gap = min(lowest[id], stems[target].foot_gap)
-    lowest[target] = min(lowest[target], stems[id].top_gap)
-  }
-}
-
 // The stems come first, so each has its connection's number.
 pub fn find(debate: Debate, plan: Plan) -> List<Riser> {
   var stems = List<Riser>(), others = List<Riser>()
@@ -51,8 +40,18 @@ pub fn find(debate: Debate, plan: Plan) -> List<Riser> {
     }
   }
 
-  if not plan.stacked_lanes.is_empty() { lower_hooks(debate, edit stems) }
   stems + others
+}
+
+// An objection to a connection need not follow a long line to its top. It joins that line as low
+// as it can, while still reaching the gaps where its own objections join it.
+pub fn lower_hooks(debate: Debate, edit risers: [Riser]) {
+  var lowest = risers.map(riser => riser.foot_gap)
+  for id, connection in reverse debate.connections {
+    :connection(target) = connection.target else continue
+    risers[id].top_gap = min(lowest[id], risers[target].foot_gap)
+    lowest[target] = min(lowest[target], risers[id].top_gap)
+  }
 }
 
 // The sources that reach the riser from the tops of their cards.
