@@ -63,14 +63,22 @@ fn bracket(gap: Size, left: Int, right: Int) -> Run {
   Run { gap, kind: :bracket, left, right, rank: (0, left - right) }
 }
 
-// Returns the run at the top of each riser, then the one at the foot of each connection, and then
-// that of each rung.
-fn find_runs(debate: Debate, risers: [Riser], ports: Ports) -> List<Run> {
-  var runs = List<Run>(), ends = copy ports.feet
+// A run is known by its position in `all`. The other lists give that for the run at the top of each
+// riser, the one at the foot of each connection, and that of each rung.
+type Runs {
+  all: List<Run> = [],
+  tops: List<Size> = [],
+  feet: List<Size> = [],
+  rungs: List<Size> = [],
+}
+
+fn find_runs(debate: Debate, risers: [Riser], ports: Ports) -> Runs {
+  var runs = Runs {}, ends = copy ports.feet
   for id, riser in risers {
     run = turn(riser.top_gap, :head, tip_x(debate, risers, ports, id), ports.risers[id])
     depth = debate.connections[riser.connection].depth
-    runs.push(
+    runs.tops.push(runs.all.size)
+    runs.all.push(
       if ports.heads[id] is none {
         Run { ..run, kind: :hook, rank: (depth, run.left - run.right) }
       } else {
@@ -85,7 +93,8 @@ fn find_runs(debate: Debate, risers: [Riser], ports: Ports) -> List<Run> {
     sorted = xs.sorted()
     left = sorted[0]
     right = sorted[sorted.size - 1]
-    runs.push(
+    runs.feet.push(runs.all.size)
+    runs.all.push(
       if debate.connections[id].sources.size > 1 {
         bracket(gap, left, right)
       } else if ports.feet[id].first() is some(x) {
@@ -98,7 +107,8 @@ fn find_runs(debate: Debate, risers: [Riser], ports: Ports) -> List<Run> {
 
   for rung in ports.rungs {
     x = ports.risers[rung.spine]
-    runs.push(bracket(rung.gap, min(x, rung.feet[0]), max(x, rung.feet[rung.feet.size - 1])))
+    runs.rungs.push(runs.all.size)
+    runs.all.push(bracket(rung.gap, min(x, rung.feet[0]), max(x, rung.feet[rung.feet.size - 1])))
   }
 
   runs
@@ -106,6 +116,15 @@ fn find_runs(debate: Debate, risers: [Riser], ports: Ports) -> List<Run> {
 
 // The height at which each row's cards begin, and that of each run.
 data Levels { rows: List<Int>, runs: List<Int>, bottom: Int }
+
+// What comes down the page for each row: its cards, a spacer, and the runs in the gap below it.
+type Tier = cards | spacer | runs
+
+// This sorts blocks from the top of the page: by row, by tier, and then by a run's kind and rank.
+type SortKey = (Int, Int, Int, (Int, Int))
+
+fn row_key(row: Int, tier: Tier) -> SortKey { (row, Int(tier), 0, (0, 0)) }
+fn Run.key(self) -> SortKey { (@gap, Int(Tier.runs), Int(@kind), @rank) }
 
 // This packs down the page, with the columns as the layers. The blocks are the runs, the rows, and
 // below each row a spacer in a spare column. A line that doesn't turn takes no room.
@@ -116,23 +135,23 @@ fn find_levels(runs: [Run], row_heights: [Int], column_count: Size) -> Levels {
     width: run.kind.height,
   })
 
-  var keyed = List<((Int, Int, (Int, Int)), Size)>()
+  var keyed = List<(SortKey, Size)>()
   for id, run in runs {
-    if run.left < run.right { keyed.push(((run.gap, Int(run.kind), run.rank), id)) }
+    if run.left < run.right { keyed.push((run.key(), id)) }
   }
 
   // An empty row at the end closes the last gap.
   var row_ids = List<Size>()
   for row, height in row_heights + [0] {
     row_ids.push(blocks.size)
-    keyed.push(((row, -2, (0, 0)), blocks.size))
+    keyed.push((row_key(row, :cards), blocks.size))
     blocks.push(Block {
       first_layer: 0,
       last_layer: column_count,
       width: space_above_row + height + space_below_row,
     })
 
-    keyed.push(((row, -1, (0, 0)), blocks.size))
+    keyed.push((row_key(row, :spacer), blocks.size))
     blocks.push(Block {
       first_layer: column_count,
       last_layer: column_count,
@@ -163,11 +182,11 @@ data Plus { run: Size, gap: Size, x: Int }
 
 // Returns the pluses that are at one end of their bracket, where the next bracket may be close by.
 // They're in order along each gap.
-fn find_end_pluses(debate: Debate, ports: Ports, runs: [Run]) -> List<Plus> {
+fn find_end_pluses(ports: Ports, runs: Runs) -> List<Plus> {
   var pluses = List<Plus>()
-  for id, x in ports.risers[..debate.connections.size] {
-    run = ports.risers.size + id
-    Run { gap, kind, left, right, .. } = runs[run]
+  for connection, run in runs.feet {
+    x = ports.risers[connection]
+    Run { gap, kind, left, right, .. } = runs.all[run]
     if kind == :bracket and not left < x < right { pluses.push(Plus { run, gap, x }) }
   }
 
@@ -202,7 +221,7 @@ fn find_wires(
   debate: Debate,
   risers: [Riser],
   ports: Ports,
-  runs: [Run],
+  runs: Runs,
   levels: Levels,
   row_heights: [Int],
 ) -> List<Wire> {
@@ -212,13 +231,14 @@ fn find_wires(
     x = ports.risers[id]
     row_below = levels.rows[riser.foot_gap + 1]
     row_above = levels.rows[riser.top_gap] + row_heights[riser.top_gap]
-    foot_y = levels.foot_y(runs, risers.size + riser.connection)
+    foot_y = levels.foot_y(runs.all, runs.feet[riser.connection])
     meeting = Vertex { x: ports.risers[riser.connection], y: foot_y }
 
     var path: List<Vertex> = [Vertex { x, y: foot_y }]
     tip = tip_x(debate, risers, ports, id)
     if tip != x {
-      path.extend([Vertex { x, y: levels.runs[id] }, Vertex { x: tip, y: levels.runs[id] }])
+      y = levels.runs[runs.tops[id]]
+      path.extend([Vertex { x, y }, Vertex { x: tip, y }])
     }
 
     if ports.heads[id] is not none { path.push(Vertex { x: tip, y: row_above }) }
@@ -234,7 +254,7 @@ fn find_wires(
   for at, rung in ports.rungs {
     edit wire = wires[risers[rung.spine].connection]
     x = ports.risers[rung.spine]
-    y = levels.foot_y(runs, risers.size + debate.connections.size + at)
+    y = levels.foot_y(runs.all, runs.rungs[at])
     rest = [Vertex { x, y }, Vertex { x, y: wire.stem[0].y }, wire.stem[0]]
     for port in rung.feet {
       wire.branches.push(branch(Vertex { x: port, y: levels.rows[rung.gap + 1] }, rest))
@@ -266,12 +286,12 @@ pub fn Layout.of(
 
   column_count = columns.count()
   var runs = find_runs(debate, upright, ports)
-  var levels = find_levels(runs, row_heights, column_count)
+  var levels = find_levels(runs.all, row_heights, column_count)
 
-  pluses = find_end_pluses(debate, ports, runs)
+  pluses = find_end_pluses(ports, runs)
   if always_clears_pluses or any_touch(pluses, levels) {
-    for plus in pluses { runs[plus.run].clearance = 1 }
-    levels = find_levels(runs, row_heights, column_count)
+    for plus in pluses { runs.all[plus.run].clearance = 1 }
+    levels = find_levels(runs.all, row_heights, column_count)
   }
 
   Layout {
