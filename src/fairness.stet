@@ -73,6 +73,13 @@ spec fn Numbering.moves(self, from: Target, to: Target) -> Bool {
   }
 }
 
+// Whether `moved` holds the same ids as `ids`, in any order, after each has gone to its new place.
+spec fn are_moved(ids: [Size], moved: [Size], places: [Size]) -> Bool {
+  (every id in ids { id < places.size and moved.has(places[id]) }) and every each in moved {
+    any id in ids { id < places.size and each == places[id] }
+  }
+}
+
 // Whether all of `first` is in `second` under these numbers, and `back` undoes them.
 pub spec fn Numbering.carries(self, first: Debate, second: Debate, back: Numbering) -> Bool {
   @points.size == first.points.size
@@ -83,11 +90,7 @@ pub spec fn Numbering.carries(self, first: Debate, second: Debate, back: Numberi
         and place < second.connections.size
         and second.connections[place].stance == first.connections[id].stance
         and @moves(first.connections[id].target, second.connections[place].target)
-        and standing.are_moved(
-          first.connections[id].sources,
-          second.connections[place].sources,
-          @points,
-        )
+        and are_moved(first.connections[id].sources, second.connections[place].sources, @points)
     })
 }
 

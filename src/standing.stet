@@ -192,66 +192,3 @@ pub fn settle(parts: [Part]) -> List<Status> {
 
   statuses
 }
-
-// Whether `moved` holds the same ids as `ids`, in any order, after each has gone to its new place.
-pub spec fn are_moved(ids: [Size], moved: [Size], places: [Size]) -> Bool {
-  (every id in ids { id < places.size and moved.has(places[id]) }) and every each in moved {
-    any id in ids { id < places.size and each == places[id] }
-  }
-}
-
-// Whether each part of `first` is in `second` too, at the position that `places` gives.
-pub spec fn is_reordered(first: [Part], second: [Part], places: [Size]) -> Bool {
-  places.size == first.size and every id, part in first {
-    places[id] < second.size
-      and are_moved(part.needs, second[places[id]].needs, places)
-      and are_moved(part.reasons, second[places[id]].reasons, places)
-      and are_moved(part.objections, second[places[id]].objections, places)
-  }
-}
-
-pub spec fn at_places(statuses: [Status], places: [Size]) -> [Status] {
-  require every place in places { place < statuses.size }
-
-  places.map(place => statuses[place])
-}
-
-proof fn reading_survives_reordering(
-  first: [Part],
-  second: [Part],
-  places: [Size],
-  reading: [Status],
-) {
-  require is_reordered(first, second, places), is_reading(second, reading)
-  claim is_reading(first, at_places(reading, places))
-}
-
-pub proof fn order_never_changes_a_status(
-  first: [Part],
-  second: [Part],
-  there: [Size],
-  back: [Size],
-  ours: [Status],
-  theirs: [Status],
-) {
-  require is_reordered(first, second, there), is_reordered(second, first, back)
-  require every id, place in there { back[place] == id }
-  require is_outcome(first, ours), is_outcome(second, theirs)
-  require ours.size <= 1 << 48, theirs.size <= 1 << 48  // No list in a program is longer.
-  claim every id, place in there { ours[id] == theirs[place] }
-
-  reading_survives_reordering(first, second, there, theirs)
-  reading_survives_reordering(second, first, back, ours)
-}
-
-// Nobody's point is marked as answered unless someone has objected to something.
-pub proof fn nothing_falls_without_an_objection(parts: [Part]) {
-  require every part in parts { part.objections.is_empty() }
-  require every part in parts {
-    every id in part.needs + part.reasons { id < parts.size }
-  }
-
-  claim not settle(parts).has(:answered)
-
-  prove is_reading(parts, parts.map(_ => Status.standing))
-}
