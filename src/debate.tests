@@ -1,4 +1,4 @@
-fn mistake_in(input: Str) -> Text {
+pub fn mistake_in(input: [u8]) -> Text {
   _ = read(input) catch e { return "{e.line}: {e.message}" }
   "no mistake"
 }

@@ -1,22 +1,14 @@
 // Checks maps that were fitted to a width. Each is read back from its SVG, and compared with the
 // debate's map without one.
-import ./debate
 import ./grid { TooNarrow }
 import ./map_rules
-import ./outcome { Outcome }
 import ./picture { Area, Element }
 import ./samples { Sample }
-import ./svg
-
-pub fn map_within(text: Str, width: Int, first: Text? = none) -> Text {
-  read = debate.read(text)
-  id = first.map(name => read.find_proposal(name) else panic("{name} isn't a proposal"))
-  svg.draw(read, Outcome.of(read), id, width)
-}
+import ./svg { map_of }
 
 // Returns the width that the refusal names, or none if the map is drawn.
 fn refusal(text: Str, width: Int, first: Text?) -> Int? {
-  _ = map_within(text, width, first) catch TooNarrow(e) { return e.least_width }
+  _ = map_of(text, width, first) catch TooNarrow(e) { return e.least_width }
   none
 }
 
@@ -96,7 +88,7 @@ pub fn check(sample: Sample, source: Str, width: Int) -> Page {
   fitted = Page.of(source)
   expect fitted.width <= F64(width)
 
-  unlimited = map_within(sample.text(), Int.max_value(), sample.first)
+  unlimited = map_of(sample.text(), first: sample.first)
   flat = Page.of(unlimited)
   check_same_map(sample, flat, fitted)
   if flat.width <= F64(width) { expect source == unlimited }
@@ -116,12 +108,12 @@ fn most_needed(sample: Sample, flat: Page) -> Int {
 pub fn check_widths(sample: Sample, fraction: u8) {
   text = sample.text()
   least = least_width(text, sample.first)
-  flat = Page.of(map_within(text, Int.max_value(), sample.first))
+  flat = Page.of(map_of(text, first: sample.first))
   expect refusal(text, least - 1, sample.first) == least and least <= most_needed(sample, flat)
 
   widest = flat.width.to_int() else panic("a page has a width")
   for width in [least, least + (widest - least) * Int(fraction) / 256] {
-    page = check(sample, map_within(text, width, sample.first), width)
+    page = check(sample, map_of(text, width, sample.first), width)
     if width == least { expect page.width == F64(least) }
   }
 }

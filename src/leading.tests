@@ -3,6 +3,7 @@
 import ./fitting { Page }
 import ./map_rules
 import ./samples { Sample }
+import ./svg { map_of }
 
 fn top_row(sample: Sample, page: Page) -> List<Text> {
   Set.of(sample.proposals).keys().sorted_by(name => page.cards[name].area.left)
@@ -23,11 +24,11 @@ fn expected_row(sample: Sample, usual: [Text], first: Text) -> List<Text> {
 
 // Tries each proposal as the first.
 pub fn check_each(sample: Sample) {
-  usual_source = fitting.map_within(sample.text(), Int.max_value())
+  usual_source = map_of(sample.text())
   usual = Page.of(usual_source)
   usual_row = top_row(sample, usual)
   for place, first in usual_row {
-    source = fitting.map_within(sample.text(), Int.max_value(), first)
+    source = map_of(sample.text(), first: first)
     map_rules.check(Sample { ..sample, first }, source)
     expect (source == usual_source) == (place == 0)
 

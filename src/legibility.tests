@@ -97,7 +97,7 @@ fn check_card(sheet: Sheet, path: [Element]) -> Badge {
 pub fn check(source: Str) {
   page = picture.read(source)
   sheet = Sheet.of(page)
-  map = page.children.first_where(child => child.tag == "g") else panic("the page has no map")
+  map = page.drawing()
   around = [page, map].map(outer => Element { ..outer, children: [] })
   badges = map.all_of("card").map(card => check_card(sheet, around + [card]))
   for a in badges {

@@ -7,6 +7,7 @@ import server/scenarios {
 }
 import ./fitting
 import ./map_rules
+import ./picture { are_left_to_right, page_width }
 import ./samples { Move, Name, Sample }
 
 const showcase: [u8] = embed "../examples/showcase.debate"
@@ -86,25 +87,6 @@ fn sparing(file: Str) -> CommandResult {
 fn saved_map(input: Str) -> Text {
   expect run_command("-o map.svg", input: input) == CommandResult {}
   read_file("map.svg") else panic("the map wasn't saved")
-}
-
-fn text_after(text: Str, marker: Str) -> Str {
-  text.cut_text(marker).1 else panic("the map lacks {marker}")
-}
-
-fn first_number(text: Str) -> Int {
-  text[..text.skip(0, ascii_set("0123456789"))].to_int() else panic("expected a number")
-}
-
-// Whether each of the cards is wholly to the left of the next.
-fn are_left_to_right(map: Str, names: [Str]) -> Bool {
-  sides = names.flat_map(name => {
-    card = text_after(map, "<g id='point-{name}'")
-    left = first_number(text_after(card, "translate("))
-    [left, left + first_number(text_after(card, "width='"))]
-  })
-
-  sides.is_sorted()
 }
 
 test "lists the statuses of a file or of standard input" with scenarios {
@@ -283,13 +265,10 @@ test "a shared reason is between its proposals when it challenges a connection" 
     expect are_left_to_right(map, ["custom", "editable", "open"])
 
     // The objection's ring is on the first stretch of the line, which runs up from `complete`.
-    start = text_after(text_after(map, "<title>complete -&gt; licence: "), " d='M")
-    end = text_after(start, "L")
-    ring = text_after(map, "class='ring' cx='")
-    expect first_number(ring) == first_number(start) and first_number(ring) == first_number(end)
-    expect first_number(text_after(end, " "))
-      < first_number(text_after(ring, "cy='"))
-      < first_number(text_after(start, " "))
+    drawing = picture.read(map).drawing()
+    line = picture.wire_named(drawing.all_of("wire"), "complete -> licence").only("line").strokes[0]
+    ring = drawing.only("ring").area().center()
+    expect ring.x == line[0].x and ring.x == line[1].x and line[1].y < ring.y < line[0].y
   })
 }
 
@@ -561,8 +540,6 @@ test "a reader that goes away ends the tool with 141" with scenarios {
   })
 }
 
-fn page_width(map: Str) -> Int { first_number(text_after(map, " width='")) }
-
 test "the title, the summary and the legend wrap to a narrow page" (seed: u32) with scenarios {
   sample = Sample { names: ["a"], proposals: [], links: [] }.worded(seed)
   with_tool(() => {
@@ -718,9 +695,12 @@ test "a small debate with a long title fits a phone" with scenarios {
 
 test "the width that a refusal names works, and so does each larger one" with scenarios {
   with_tool(() => {
-    refused = run_command("--width 1", input: bracket_and_circle)
-    least = first_number(text_after(refused.stderr, "needs a width of at least "))
-    expect run_command("--width {least - 1}", input: bracket_and_circle) == refused
+    least = fitting.least_width(bracket_and_circle)
+    for width in [1, least - 1] {
+      expect run_command("--width {width}", input: bracket_and_circle)
+        == refusal(2, "this map needs a width of at least {least}")
+    }
+
     for width in least..3200 by 100 {
       expect page_width(run_command("--width {width}", input: bracket_and_circle).stdout) <= width
     }

@@ -72,8 +72,7 @@ fn check_cards(sample: Sample, statuses: Map<Text, Text>, map: Element) -> Map<T
   expect cards.size == sample.names.size
   var areas = Map<Text, Area>()
   for name in sample.names {
-    card = cards.first_where(each => each.attributes["id"] == "point-{name}")
-      else panic("{name} has no card")
+    card = picture.card_named(cards, name)
     check_card(sample, name, statuses[name], card)
     area = card.area()
     expect not areas.any((_, other) => other.overlaps(area.grown(4.0)))
@@ -99,26 +98,18 @@ fn check_lanes(map: Element, cards: Map<Text, Area>) {
   }
 }
 
-// `shared` has the proposals that each shared reason supports. Whatever proposal lies among those
-// that are linked, directly or through each other, is one of them.
-fn check_linked(proposals: [Text], shared: [Set<Text>], cards: Map<Text, Area>) {
-  for start in shared {
-    var linked = copy start
-    for _ in shared {
-      for more in shared {
-        if linked.has_any(more) { linked.add_all(more) }
-      }
-    }
-
+// Whatever proposal lies among those that shared reasons link is one of them.
+fn check_linked(sample: Sample, cards: Map<Text, Area>) {
+  for proposal in Set.of(sample.proposals) {
+    linked = sample.linked_proposals(proposal)
     extent = Area.around(linked.map(name => cards[name].center()))
-    expect Set.of(proposals.filter(name => cards[name].overlaps(extent))) == linked
+    expect Set.of(sample.proposals.filter(name => cards[name].overlaps(extent))) == linked
   }
 }
 
 fn check_proposals(sample: Sample, cards: Map<Text, Area>) {
   first = sample.proposals.first() else return
   top_row = cards[first]
-  var shared = List<Set<Text>>()
   for name, card in cards {
     if sample.proposals.has(name) {
       expect card.top == top_row.top and card.bottom == top_row.bottom
@@ -136,11 +127,10 @@ fn check_proposals(sample: Sample, cards: Map<Text, Area>) {
     if supported.size > 1 {
       expect supported.any(proposal => cards[proposal].right < card.left)
       expect supported.any(proposal => card.right < cards[proposal].left)
-      shared.push(supported)
     }
   }
 
-  check_linked(sample.proposals, shared, cards)
+  check_linked(sample, cards)
 }
 
 // The chosen proposal is in the leftmost lane, and wholly to the left of every other proposal.
@@ -173,9 +163,7 @@ fn is_on_edge(place: Place, card: Area) -> Bool {
 data Arrow { link: Link, line: List<Place>, legs: List<List<Place>>, tip: List<Place> }
 
 fn Arrow.of(link: Link, status: Str, wires: [Element]) -> Arrow {
-  title = "{link.name()}: "
-  wire = wires.first_where(each => each.children[0].text.starts_with(title))
-    else panic("{link.name()} has no line")
+  wire = picture.wire_named(wires, link.name())
   expect wire.has_class(link.verb()) and wire.has_class(status)
 
   lines = wire.only("line").strokes
@@ -378,7 +366,7 @@ pub fn check(sample: Sample, source: Str) {
   page = picture.read(source)
   check_page(sample, page)
 
-  map = page.children.first_where(child => child.tag == "g") else panic("the page has no map")
+  map = page.drawing()
   statuses = sample.expected_statuses()
   cards = check_cards(sample, statuses, map)
   check_lanes(map, cards)

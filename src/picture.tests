@@ -125,6 +125,11 @@ pub fn Element.only(self, class: Str) -> Element {
   found[0]
 }
 
+// The map on a page, without the headings and the legend.
+pub fn Element.drawing(self) -> Element {
+  @children.first_where(child => child.tag == "g") else panic("the page has no map")
+}
+
 // The lines of a paragraph, joined again.
 pub fn Element.words(self) -> Text { @children.map(line => line.text).join(" ") }
 
@@ -208,6 +213,33 @@ pub fn read(source: Str) -> Element {
 
   expect open.size == 1 and open[0].0.children.size == 1
   open[0].0.children[0]
+}
+
+pub fn card_named(cards: [Element], name: Str) -> read Element {
+  cards.first_where(card => card.attributes["id"] == "point-{name}")
+    else panic("{name} has no card")
+}
+
+// The name is the connection's, such as `a + b -> c`.
+pub fn wire_named(wires: [Element], name: Str) -> read Element {
+  title = "{name}: "
+  wires.first_where(wire => wire.children[0].text.starts_with(title))
+    else panic("{name} has no line")
+}
+
+// Whether each of the cards is wholly to the left of the next.
+pub fn are_left_to_right(source: Str, names: [Str]) -> Bool {
+  cards = read(source).all_of("card")
+  areas = names.map(name => card_named(cards, name).area())
+  for at in 1..areas.size {
+    if areas[at].left < areas[at - 1].right { return false }
+  }
+
+  true
+}
+
+pub fn page_width(source: Str) -> Int {
+  read(source).attributes["width"].to_int() else panic("a page has a width")
 }
 
 test "follows nested moves and turns" {

@@ -1,10 +1,6 @@
 import random
+import ./debate { mistake_in }
 import ./samples { Sample }
-
-fn mistake_in(input: [u8]) -> Text {
-  _ = read(input) catch e { return "{e.line}: {e.message}" }
-  "no mistake"
-}
 
 test "reads a title, posts and what they bear on" {
   transcript = read("""

@@ -7,7 +7,7 @@ import ./picture { Area }
 import ./samples { Link, Move, Name, Sample }
 import ./style_sheet { Sheet }
 
-const museum = """
+const crossing_brackets = """
   proposal custom: Commission a typeface
   proposal open: Modify an open family
   point distinct: The museum wants to look like nobody else.
@@ -31,9 +31,10 @@ const museum = """
     challenges maintain
   """
 
-fn map_of(text: Str) -> Text {
+pub fn map_of(text: Str, width: Int = Int.max_value(), first: Text? = none) -> Text {
   read = debate.read(text)
-  draw(read, Outcome.of(read))
+  id = first.map(name => read.find_proposal(name) else panic("{name} isn't a proposal"))
+  draw(read, Outcome.of(read), id, width)
 }
 
 test "every point appears once, with the model's status" (
@@ -96,7 +97,7 @@ test "an unresolved bracket is dashed" {
 }
 
 test "a bracket that passes over other cards shows who is in it" {
-  page = picture.read(map_of(museum))
+  page = picture.read(map_of(crossing_brackets))
   cards = page.all_of("card")
   named = cards.flat_map(
     card => card.all_of("membership")
@@ -174,12 +175,12 @@ test "a title or a text is only wrapped at its plain spaces" (seed: u32, spare: 
   var rng = random.new(seed)
   text = List.filled_by(30, _ => joined_words(edit rng)).join(" ")
   input = "title: {text}\n{each("point", "proposal")} a: {text}"
-  page = picture.read(fitting.map_within(input, 388 + Int(spare)))
+  page = picture.read(map_of(input, 388 + Int(spare)))
   expect page.only("heading").words() == text and page.only("words").words() == text
 }
 
 test "cards of all three statuses can be read and told apart" {
-  map = map_of(museum)
+  map = map_of(crossing_brackets)
   expect Status.all.all(status => map.contains("class='card {status.name}'"))
   legibility.check(map)
 }
@@ -287,7 +288,7 @@ test "the page that's drawn at the least width is that wide" (seed: u32) {
   for _ in 0..20 {
     sample = with_any_first(Sample.deep(u32(rng.below(1 << 32))), seed)
     least = fitting.least_width(sample.text(), sample.first)
-    expect fitting.map_within(sample.text(), least, sample.first).contains(" viewBox='0 0 {least} ")
+    expect map_of(sample.text(), least, sample.first).contains(" viewBox='0 0 {least} ")
   }
 }
 
@@ -298,20 +299,19 @@ test "an awkward debate keeps the rules when it's fitted" {
 test "the same posts in any order give the same fitted map" (seed: u32, spare: u8) {
   sample = Sample.deep(seed)
   width = fitting.least_width(sample.text()) + 4 * Int(spare)
-  expect fitting.map_within(sample.reposted(seed), width)
-    == fitting.map_within(sample.text(), width)
+  expect map_of(sample.reposted(seed), width) == map_of(sample.text(), width)
 }
 
 test "a bracket of any size stacks along one spine" {
   sample = awkward(:one_bracket, each(3, 9, 40))
   expect fitting.least_width(sample.text()) == 388
-  _ = fitting.check(sample, fitting.map_within(sample.text(), 388), 388)
+  _ = fitting.check(sample, map_of(sample.text(), 388), 388)
 }
 
 test "a stacked objection to a connection joins its line nearby" {
   sample = awkward(:nested, 20)
   expect fitting.least_width(sample.text()) == 388
-  map = fitting.map_within(sample.text(), 388)
+  map = map_of(sample.text(), 388)
   cards = fitting.check(sample, map, 388).cards.values()
   for wire in picture.read(map).all_of("wire") {
     Area { top, bottom, .. } = wire.area()
@@ -320,7 +320,7 @@ test "a stacked objection to a connection joins its line nearby" {
 }
 
 fn row_count(sample: Sample, width: Int) -> Int {
-  page = fitting.check(sample, fitting.map_within(sample.text(), width), width)
+  page = fitting.check(sample, map_of(sample.text(), width), width)
   Set.of(page.cards.map((_, card) => card.area.top.bits())).size
 }
 
@@ -352,7 +352,7 @@ fn threads(reason_count: Size, reply_count: Size) -> Sample {
 
 // The most rows that any point is below a point that it answers, leaving out the proposals.
 fn longest_reach(sample: Sample, width: Int) -> Int {
-  cards = fitting.check(sample, fitting.map_within(sample.text(), width), width).cards
+  cards = fitting.check(sample, map_of(sample.text(), width), width).cards
   tops =
     Set.of(cards.map((_, card) => card.area.top.to_int() else panic("a card has a top"))).keys()
   sample.links
@@ -400,7 +400,7 @@ test "a circle that's stacked reads down from where it's entered" {
     point c: T
       challenges d
     """
-  cards = fitting.check(Sample.written(text), fitting.map_within(text, 400), 400).cards
+  cards = fitting.check(Sample.written(text), map_of(text, 400), 400).cards
   expect cards.keys().sorted_by(name => cards[name].area.top) == ["p", "b", "a", "d", "c"]
 }
 
@@ -411,7 +411,7 @@ test "objections to one connection take the room that their lines leave" {
 // Eight cards fit across, less the lines beside them.
 test "a bushy debate fills its rows" {
   posts = List.filled_by(120, at => "point n{at + 1}: T\nsupports n{at / 3}\n")
-  page = fitting.Page.of(fitting.map_within("proposal n0: P\n" + posts.join(""), 1920))
+  page = fitting.Page.of(map_of("proposal n0: P\n" + posts.join(""), 1920))
   expect Set.of(page.cards.map((_, card) => card.area.top.bits())).size <= 24
 }
 
@@ -434,7 +434,7 @@ test "two stacked brackets that meet above one card keep their pluses apart" {
     point h: H
     """)
   for width in 668..1428 by 100 {
-    _ = fitting.check(sample, fitting.map_within(sample.text(), width), width)
+    _ = fitting.check(sample, map_of(sample.text(), width), width)
   }
 }
 
@@ -488,6 +488,6 @@ test "a map with a chosen first proposal keeps the rules when it's fitted" (
 
 test "the same posts in any order give the same map for a first proposal" (seed: u32, choice: u32) {
   sample = with_any_first(weighing(seed), choice)
-  expect fitting.map_within(sample.reposted(seed), Int.max_value(), sample.first)
-    == fitting.map_within(sample.text(), Int.max_value(), sample.first)
+  expect map_of(sample.reposted(seed), first: sample.first)
+    == map_of(sample.text(), first: sample.first)
 }
