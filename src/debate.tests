@@ -18,6 +18,10 @@ test "joint reasons make one connection, however many of them state it" {
   expect read(joint).connections.map(connection => connection.sources) == [[0, 1]]
 }
 
+test "a name that's repeated in a challenged connection counts once" {
+  expect read(joint + "challenges a + a + b -> p") == read(joint + "challenges a + b -> p")
+}
+
 test "a connection can be challenged, and so can that challenge" {
   debate =
     read("point d: D\nchallenges c -> b + a -> p\npoint c: C\nchallenges a + b -> p\n" + joint)

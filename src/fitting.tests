@@ -48,9 +48,7 @@ pub fn Page.of(source: Str) -> Page {
 // The points that this one bears on, directly or by challenging a connection to them.
 fn subjects(sample: Sample, name: Str) -> List<Text> {
   if sample.proposals.has(name) { return [] }
-  sample.links
-    .filter(link => link.sources.has(name))
-    .map(link => "{link.target.words().last() else ""}")
+  sample.links.filter(link => link.sources.has(name)).map(link => link.subject())
 }
 
 fn leads_to(sample: Sample, from: Str, to: Str) -> Bool {

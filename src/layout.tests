@@ -1,127 +1,66 @@
-// These check the finished geometry against the rules in NOTES.md, whatever way it was reached.
-import random
-import ./samples { Move, Name, Sample }
+// These check a Layout before it's drawn, which is quick enough to try every case of some shapes.
+// map_rules.tests has the checks that a picture shares, and the rest are of what it doesn't show.
+import ./map_rules { is_on_edge }
+import ./picture { Area, Place }
+import ./samples { Move, Name, Sample, showcase }
 
-// A level or upright line, as the box that it fills.
-data Stretch { left: Int, top: Int, right: Int, bottom: Int }
+fn Vertex.place(self) -> Place { Place { x: F64(@x), y: F64(@y) } }
 
-fn stretches(path: [Vertex]) -> List<Stretch> {
-  List.filled_by(path.size - 1, at => {
-    (a, b) = (path[at], path[at + 1])
-    expect (a.x == b.x) != (a.y == b.y)
-    Stretch { left: min(a.x, b.x), top: min(a.y, b.y), right: max(a.x, b.x), bottom: max(a.y, b.y) }
-  })
+fn Frame.area(self) -> Area {
+  Area { left: F64(@x), top: F64(@y), right: F64(@x + @width), bottom: F64(@y + @height) }
 }
 
-fn Wire.stretches(self) -> List<Stretch> {
-  stretches(@stem) + @branches.flat_map(branch => stretches(branch))
+// The stem's come first.
+fn Wire.stretches(self) -> List<Area> {
+  ([@stem] + @branches).flat_map(path => map_rules.stretches(path.map(vertex => vertex.place())))
 }
 
-fn Frame.is_entered_by(self, line: Stretch) -> Bool {
-  line.left < @x + @width and @x < line.right and line.top < @y + @height and @y < line.bottom
-}
+// A branch leads from each source to the stem. That ends on its card, or well inside the first
+// stretch of the stem that it challenges.
+fn check_ends(connection: debate.Connection, wire: Wire, cards: [Area], lines: [List<Area>]) {
+  expect wire.branches.size == connection.sources.size
+  expect wire.branches.all(branch => branch.last() == wire.stem[0])
+  expect connection.sources.all(
+    source => wire.branches.any(branch => is_on_edge(branch[0].place(), cards[source]))
+  )
 
-fn Frame.is_touched_at(self, at: Vertex) -> Bool {
-  @x < at.x < @x + @width and (at.y == @y or at.y == @y + @height)
-}
-
-// Whether two parallel lines are too close to tell apart.
-fn run_together(a: Stretch, b: Stretch) -> Bool {
-  (a.left == a.right) == (b.left == b.right)
-    and a.left < b.right + 8
-    and b.left < a.right + 8
-    and a.top < b.bottom + 8
-    and b.top < a.bottom + 8
-}
-
-fn check_cards(debate: Debate, layout: Layout) {
-  expect layout.cards.size == debate.points.size
-  for id, card in layout.cards {
-    expect 0 <= card.x
-      and card.x + card.width <= layout.width
-      and 0 <= card.y
-      and card.y + card.height <= layout.height
-    box = Stretch {
-      left: card.x,
-      top: card.y,
-      right: card.x + card.width,
-      bottom: card.y + card.height,
-    }
-
-    expect not layout.cards[..id].any(other => other.is_entered_by(box))
-    if debate.points[id].is_proposal { expect card.y == space_above_row }
-  }
-}
-
-// If there are several of these proposals, one is wholly on each side of the point.
-fn check_between(layout: Layout, id: Size, proposals: Set<Size>) {
-  if proposals.size < 2 { return }
-  card = layout.cards[id]
-  expect proposals.any(other => layout.cards[other].x + layout.cards[other].width < card.x)
-  expect proposals.any(other => card.x + card.width < layout.cards[other].x)
-}
-
-fn check_shared_points(debate: Debate, layout: Layout) {
-  for id, point in debate.points {
-    if point.is_proposal { continue }
-    var borne_on = Set<Size>(), supported = Set<Size>()
-    for connection in debate.connections {
-      if connection.sources.has(id) and debate.points[connection.subject].is_proposal {
-        borne_on.add(connection.subject)
-        if connection.stance == :supports { supported.add(connection.subject) }
-      }
-    }
-
-    check_between(layout, id, supported)
-    check_between(layout, id, borne_on)
-  }
-}
-
-fn check_wires(debate: Debate, layout: Layout) {
-  expect layout.wires.size == debate.connections.size
-  lines = layout.wires.map(wire => wire.stretches())
-  for id, wire in layout.wires {
-    connection = debate.connections[id]
-    expect wire.branches.size == connection.sources.size
-    expect wire.branches.all(branch => branch.last() == wire.stem[0])
-    expect connection.sources.all(
-      source => wire.branches.any(branch => layout.cards[source].is_touched_at(branch[0]))
-    )
-
-    tip = wire.stem[wire.stem.size - 1]
-    match connection.target {
-      :point(target) => expect layout.cards[target].is_touched_at(tip)
-      :connection(target) => {
-        stem = stretches(layout.wires[target].stem)[0]
-        expect tip.x == stem.left and tip.x == stem.right and stem.top + 8 < tip.y < stem.bottom - 8
-      }
-    }
-
-    for line in lines[id] {
-      expect 0 <= line.left
-        and line.right <= layout.width
-        and 0 <= line.top
-        and line.bottom <= layout.height
-      expect not layout.cards.any(card => card.is_entered_by(line))
-      expect not lines[..id].any(others => others.any(other => run_together(line, other)))
+  tip = wire.stem[wire.stem.size - 1].place()
+  match connection.target {
+    :point(target) => expect is_on_edge(tip, cards[target])
+    :connection(target) => {
+      stem = lines[target][0]
+      expect tip.x == stem.left
+        and tip.x == stem.right
+        and stem.top + 8.0 < tip.y < stem.bottom - 8.0
     }
   }
 }
 
-fn check_layout(text: Str) {
-  read = debate.read(text)
+fn check_layout(sample: Sample) {
+  read = debate.read(sample.text())
   layout = Layout.of(read, none, Int.max_value(), (id, _) => 60 + id % 3 * 20)
-  check_cards(read, layout)
-  check_shared_points(read, layout)
-  check_wires(read, layout)
+  cards = layout.cards.map(card => card.area())
+  lines = layout.wires.map(wire => wire.stretches())
+  expect cards.size == read.points.size and lines.size == read.connections.size
+
+  var by_name = Map<Text, Area>()
+  for id, point in read.points {
+    by_name[point.name] = cards[id]
+    if point.is_proposal { expect layout.cards[id].y == space_above_row }
+  }
+
+  map_rules.check_places(sample, by_name)
+  map_rules.check_routes(lines, cards)
+  for id, wire in layout.wires { check_ends(read.connections[id], wire, cards, lines) }
+
+  whole = Frame { x: 0, y: 0, width: layout.width, height: layout.height }.area()
+  expect (cards + lines.flat_map(line => line)).all(part => whole.encloses(part))
 }
 
-const showcase: [u8] = embed "../examples/showcase.debate"
-
-test "the showcase keeps the rules" { check_layout(showcase.utf8_lossy()) }
+test "the showcase keeps the rules" { check_layout(Sample.written(showcase.utf8_lossy())) }
 
 test "any small debate keeps the rules" (proposals: List<Name>, moves: List<Move>) {
-  check_layout(Sample.of(proposals, moves).text())
+  check_layout(Sample.of(proposals, moves))
 }
 
 // What a point says about one proposal.
@@ -152,38 +91,16 @@ fn proposals_with_reasons(count: Size) -> Text {
 // Every view is tried at every place in the order of names, so this tries every naming too.
 test "any point that weighs four proposals keeps the rules" {
   views = [each(View.all), each(View.all), each(View.all), each(View.all)]
-  check_layout(proposals_with_reasons(4) + weigh("x", views))
+  check_layout(Sample.written(proposals_with_reasons(4) + weigh("x", views)))
 }
 
 // These compete for which proposals are neighbors, so some have to reach past others.
 test "several points that weigh six proposals keep the rules" (points: [[View; 6]; 4]) {
   var text = proposals_with_reasons(6)
   for at, views in points { text.add(weigh("x{at}", views)) }
-  check_layout(text)
+  check_layout(Sample.written(text))
 }
 
-// Generated debates are mostly one big circle. These are larger, with replies several rows deep.
 test "a deep debate keeps the rules" {
-  var rng = random.new(each(0..150))
-  proposal_count = rng.below(4)
-  var text = "", chains = List<Text>()
-  for id in 0..30 {
-    text.add("{if id < proposal_count { "proposal" } else { "point" }} n{id}: T\n")
-    for _ in 0..1 + rng.below(4) / 3 {
-      target = if rng.below(5) == 0 and rng.choice(chains) is some(chain) {
-        chain
-      } else {
-        "n{rng.below(if rng.below(12) == 0 { 30 } else { id + 1 })}"
-      }
-
-      partner = if rng.below(5) == 0 { min(id + 1 + rng.below(2), 29) } else { id }
-
-      // The stance follows from the target, so no connection is given both.
-      verb = if target.size == 2 { "supports" } else { "challenges" }
-      text.add("{verb} {target} with n{partner}\n")
-      chains.push("n{id} + n{partner} -> {target}")
-    }
-  }
-
-  check_layout(text)
+  check_layout(Sample.deep(u32(each(0..150)), size: 30, has_loops: true))
 }

@@ -8,9 +8,7 @@ import server/scenarios {
 import ./fitting
 import ./map_rules
 import ./picture { are_left_to_right, page_width }
-import ./samples { Move, Name, Sample }
-
-const showcase: [u8] = embed "../examples/showcase.debate"
+import ./samples { Move, Name, Sample, showcase }
 
 const lease = """
   title: Should we move?

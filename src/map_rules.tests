@@ -74,9 +74,7 @@ fn check_cards(sample: Sample, statuses: Map<Text, Text>, map: Element) -> Map<T
   for name in sample.names {
     card = picture.card_named(cards, name)
     check_card(sample, name, statuses[name], card)
-    area = card.area()
-    expect not areas.any((_, other) => other.overlaps(area.grown(4.0)))
-    areas[name] = area
+    areas[name] = card.area()
   }
 
   areas
@@ -107,7 +105,22 @@ fn check_linked(sample: Sample, cards: Map<Text, Area>) {
   }
 }
 
-fn check_proposals(sample: Sample, cards: Map<Text, Area>) {
+// If these lead to several proposals, one of those is wholly on each side of the card.
+fn check_between(sample: Sample, card: Area, links: [Link], cards: Map<Text, Area>) {
+  proposals = Set.of(links.map(link => link.subject()).filter(name => sample.proposals.has(name)))
+  if proposals.size < 2 { return }
+  expect proposals.any(name => cards[name].right < card.left)
+  expect proposals.any(name => card.right < cards[name].left)
+}
+
+// The cards are clear of each other, and the proposals have the top row. A point lies between the
+// proposals that it supports, and between all that it bears on, even as an objection.
+pub fn check_places(sample: Sample, cards: Map<Text, Area>) {
+  areas = cards.values()
+  for at, area in areas {
+    expect not areas[..at].any(other => other.overlaps(area.grown(4.0)))
+  }
+
   first = sample.proposals.first() else return
   top_row = cards[first]
   for name, card in cards {
@@ -117,17 +130,9 @@ fn check_proposals(sample: Sample, cards: Map<Text, Area>) {
     }
 
     expect top_row.bottom < card.top
-    supported = Set.of(
-      sample.links
-        .filter(
-          link => link.is_support and link.sources.has(name) and sample.proposals.has(link.target)
-        )
-        .map(link => link.target)
-    )
-    if supported.size > 1 {
-      expect supported.any(proposal => cards[proposal].right < card.left)
-      expect supported.any(proposal => card.right < cards[proposal].left)
-    }
+    own = sample.links.filter(link => link.sources.has(name))
+    check_between(sample, card, own.filter(link => link.is_support), cards)
+    check_between(sample, card, own, cards)
   }
 
   check_linked(sample, cards)
@@ -141,7 +146,7 @@ fn check_first(sample: Sample, map: Element, cards: Map<Text, Area>) {
   expect lanes[0].has_class("proposal") and lanes[0].area().encloses(cards[first])
 }
 
-fn stretches(stroke: [Place]) -> List<Area> {
+pub fn stretches(stroke: [Place]) -> List<Area> {
   List.filled_by(stroke.size - 1, at => {
     expect (stroke[at].x == stroke[at + 1].x) != (stroke[at].y == stroke[at + 1].y)
     Area.around(stroke[at..at + 2])
@@ -155,7 +160,20 @@ fn run_together(a: Area, b: Area) -> Bool {
   is_upright(a) == is_upright(b) and a.grown(8.0).overlaps(b)
 }
 
-fn is_on_edge(place: Place, card: Area) -> Bool {
+// `lines` has the stretches of each connection. None enters a card, or merges with another's.
+pub fn check_routes(lines: [List<Area>], cards: [Area]) {
+  var earlier = List<Area>()
+  for line in lines {
+    for stretch in line {
+      expect not cards.any(card => card.overlaps(stretch))
+      expect not earlier.any(other => run_together(stretch, other))
+    }
+
+    earlier.extend(line)
+  }
+}
+
+pub fn is_on_edge(place: Place, card: Area) -> Bool {
   card.left < place.x < card.right and (place.y == card.top or place.y == card.bottom)
 }
 
@@ -248,17 +266,12 @@ fn check_clearance(arrows: [Arrow], symbols: [Symbol], cards: [Area]) {
     expect symbols[..at].filter(other => other.area.overlaps(symbol.area)) == []
   }
 
-  var earlier = List<Area>()
   for arrow in arrows {
     name = arrow.link.name()
     foreign = symbols.filter(symbol => not symbol.owners.has(name))
     for stretch in arrow.stretches() {
-      expect not cards.any(card => card.overlaps(stretch))
-      expect not earlier.any(other => run_together(stretch, other))
       expect foreign.filter(symbol => symbol.is_crowded_by(stretch)) == []
     }
-
-    earlier.append(arrow.stretches())
   }
 }
 
@@ -306,6 +319,7 @@ fn check_arrows(sample: Sample, statuses: Map<Text, Text>, map: Element, cards: 
     }
   }
 
+  check_routes(arrows.map(arrow => arrow.stretches()), cards.values())
   check_clearance(arrows, symbols, cards.values())
 }
 
@@ -370,7 +384,7 @@ pub fn check(sample: Sample, source: Str) {
   statuses = sample.expected_statuses()
   cards = check_cards(sample, statuses, map)
   check_lanes(map, cards)
-  check_proposals(sample, cards)
+  check_places(sample, cards)
   check_first(sample, map, cards)
   check_arrows(sample, statuses, map, cards)
   check_looks(page, map)

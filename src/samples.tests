@@ -2,6 +2,8 @@
 // the program's code.
 import random
 
+pub const showcase: [u8] = embed "../examples/showcase.debate"
+
 // With few names, the moves of a generated debate often meet, and often make circles.
 pub type Name = a | b | c | d | e | f | g | h
 
@@ -21,6 +23,9 @@ type Kind = support | challenge | undercut
 pub data Link { sources: List<Text>, is_support: Bool, target: Text }
 
 pub fn Link.name(self) -> Text { "{@sources.join(" + ")} -> {@target}" }
+
+// The point that it leads to in the end.
+pub fn Link.subject(self) -> Text { @target.words().last() else panic("a link has a target") }
 
 pub fn Link.verb(self) -> Str {
   if @is_support { "supports" } else { "challenges" }
@@ -70,9 +75,11 @@ pub fn Sample.of(proposals: [Name], moves: [Move]) -> Sample {
 }
 
 // Generated debates are mostly one big circle. This one is larger, with replies several rows deep.
-pub fn Sample.deep(seed: u32) -> Sample {
+// Its points seldom bear on themselves, unless `has_loops` is set.
+pub fn Sample.deep(seed: u32, size: Size? = none, has_loops: Bool = false) -> Sample {
   var rng = random.new(seed), links = List<Link>()
-  names = List<Text>.filled_by(2 + rng.below(24), id => "n{id}" + "-and-so-on".repeat(rng.below(4)))
+  count = size else (2 + rng.below(24))
+  names = List<Text>.filled_by(count, id => "n{id}" + "-and-so-on".repeat(rng.below(4)))
   for id, name in names {
     for _ in 0..1 + rng.below(3) / 2 {
       var sources: List<Text> = [name]
@@ -80,7 +87,7 @@ pub fn Sample.deep(seed: u32) -> Sample {
         sources.push_unique(names[min(id + 1 + rng.below(3), names.size - 1)])
       }
 
-      reach = if rng.below(12) == 0 { names.size } else { max(id, 1) }
+      reach = if rng.below(12) == 0 { names.size } else if has_loops { id + 1 } else { max(id, 1) }
       var link = Link {
         sources: sources.sorted(),
         is_support: rng.below(2) == 0,
