@@ -1,16 +1,13 @@
 // These tests run the real main on a simulated machine.
-import random
 import tasks
-import server/scenarios {
-  CommandResult, check_all_or_nothing, read_file, read_file_bytes, run_command, start_command,
-  write_file,
-}
+import server/scenarios { CommandResult, read_file, run_command, start_command, write_file }
 import ./fitting
 import ./map_rules
 import ./picture { are_left_to_right, page_width }
-import ./samples { Move, Name, Sample, showcase }
+import ./samples { Move, Name, Sample, showcase, typefaces }
+import ./saving { sparing }
 
-const lease = """
+pub const lease = """
   title: Should we move?
   proposal move: Move to the warehouse
   point rent: It's cheaper.
@@ -20,7 +17,7 @@ const lease = """
     challenges lease
   """
 
-const lease_report = """
+pub const lease_report = """
   Should we move?
 
   Proposals
@@ -34,13 +31,6 @@ const lease_report = """
   Connections
   standing    fee -> lease
   answered    lease + rent -> move: falls with lease
-
-  """
-
-const typefaces = """
-  proposal custom: Commission a typeface
-  proposal licence: License a family
-  proposal open: Modify an open family
 
   """
 
@@ -67,22 +57,18 @@ const editable_report = """
 
   """
 
-const old_list = "Proposals\nanswered    move: answered by damp\n\nPoints\nstanding    damp\n\n"
+pub const old_list = "Proposals\nanswered    move: answered by damp\n\nPoints\nstanding    damp\n\n"
   + "Connections\nstanding    damp -> move\n"
 
-fn with_tool(scene: fn()) {
+pub fn with_tool(scene: fn()) {
   scenarios.run(main, autostart: false, files: [("in", lease), ("old", old_list)], scene)
 }
 
-fn refusal(exit_code: u8, message: Str) -> CommandResult {
+pub fn refusal(exit_code: u8, message: Str) -> CommandResult {
   CommandResult { exit_code, stderr: "argmap: {message}\n" }
 }
 
-fn sparing(file: Str) -> CommandResult {
-  refusal(2, "the output would overwrite '{file}', which isn't a saved map or list")
-}
-
-fn saved_map(input: Str) -> Text {
+pub fn saved_map(input: Str) -> Text {
   expect run_command("-o map.svg", input: input) == CommandResult {}
   read_file("map.svg") else panic("the map wasn't saved")
 }
@@ -194,14 +180,6 @@ test "a list has plain spaces in place of no-break ones" with scenarios {
   })
 }
 
-test "saves what it would have printed" with scenarios {
-  with_tool(() => {
-    expect run_command("in -o old") == CommandResult {}
-    map = run_command("in").stdout
-    expect map.starts_with("<svg") and read_file("old") == map
-  })
-}
-
 fn check_any_order(sample: Sample, seed: u32) {
   reposted = sample.reposted(seed)
   map = saved_map(reposted)
@@ -291,233 +269,6 @@ test "an objection to two proposals is between them" with scenarios {
   with_tool(() => {
     expect are_left_to_right(saved_map(typefaces + deadline), ["custom", "deadline", "open"])
   })
-}
-
-test "a run that's refused leaves every file alone" with scenarios {
-  with_tool(() => {
-    expect run_command("-o old", input: "point a: A\nsupports b")
-      == refusal(1, "line 2: no point is named 'b'")
-    expect run_command("-o old", input: "# Nothing yet") == refusal(1, "the debate has no points")
-    expect run_command("x -o old") == refusal(2, "\"x\": no such file or folder")
-    expect run_command("in -o ./in") == sparing("./in")
-    expect run_command("in -o x/y").exit_code == 3
-    expect read_file("in") == lease and read_file("old") == old_list
-  })
-}
-
-test "saving doesn't replace another debate" with scenarios {
-  with_tool(() => {
-    write_file("type.debate", "proposal custom: Commission a typeface\n")
-    write_file("move.debate", "proposal move: Move to the warehouse\n")
-    expect run_command("type.debate -o move.debate") == sparing("move.debate")
-    expect run_command("move.debate --text")
-      == CommandResult { stdout: "Proposals\nstanding    move\n" }
-  })
-}
-
-const move_debate =
-  "proposal move: Move to the warehouse\npoint rent: It costs less.\n  supports move\n"
-
-fn as_utf16(text: Str) -> List<u8> {
-  var encoded = List<u8>()
-  for unit in "\u{feff}{text}".to_utf16() { encoded.put_le16(unit) }
-  encoded
-}
-
-fn check_spared(written: [u8]) {
-  write_file("team.debate", written)
-  run = run_command("in --text -o team.debate")
-  expect read_file_bytes("team.debate") == written and run == sparing("team.debate")
-}
-
-test "saving doesn't replace a debate in which no post can be read" with scenarios {
-  files: List<List<u8>> = [
-    concat(["Proposal move: Move\npoint rent:It costs less.\n  supports move\n"]),
-    concat([
-      "title: Should we stay?\n# proposal stay: Stay and refit\n",
-      "# point near: We are near the station.\n#   supports stay\n",
-    ]),
-    concat([move_debate.lines().map(line => "> {line}\n").join("")]),
-    as_utf16(move_debate),
-    // This is "да: Да" in CP1251.
-    concat(["proposal ", [0xe4, 0xe0], ": ", [0xc4, 0xe0], "\n"]),
-  ]
-
-  with_tool(() => check_spared(files[each(0..files.size)]))
-}
-
-test "no file of other bytes is replaced" (first: u8, rest: List<u8>) with scenarios {
-  with_tool(() => check_spared(concat([[first], rest])))
-}
-
-// Returns each kind of file that the program saves for this debate.
-fn outputs_for(sample: Sample) -> List<Text> {
-  ["", "--width {fitting.least_width(sample.text())}", "--text"].map(
-    options => run_command(options, input: sample.text()).stdout
-  )
-}
-
-// What may come before and after each line of a debate, and hide its posts.
-const disguises: List<(Text, Text)> = [
-  ("", "\n"),
-  ("# ", "\n"),
-  ("> ", "\r\n"),
-  ("\u{200f}", "\u{2028}"),
-  ("<p>", "</p>\n"),
-  ("<!-- ", " -->\n"),
-  ("standing    ", "\n"),
-  ("answered    a: ", "\n"),
-  ("", "\n\n"),
-]
-
-test "a debate is never replaced, however it's written, even inside a map or a list" (seed: u32)
-    with scenarios {
-  sample = Sample.deep(seed).worded(seed)
-  var rng = random.new(seed)
-  with_tool(() => {
-    outputs = outputs_for(sample)
-    for (before, after) in disguises {
-      written = sample.text().lines().map(line => "{before}{line}{after}").join("")
-      check_spared(written)
-      check_spared(as_utf16(written))
-
-      lines = outputs[rng.below(outputs.size)].lines().map(line => "{line}\n")
-      for at in [0, rng.below(lines.size), lines.size] {
-        check_spared(lines[..at].join("") + written + lines[at..].join(""))
-      }
-    }
-  })
-}
-
-fn check_replaced(written: Str) {
-  write_file("saved", written)
-  expect run_command("in --text -o saved") == CommandResult {}
-  expect read_file("saved") == lease_report
-}
-
-test "whatever the program saved is replaced" (proposals: List<Name>, moves: List<Move>, seed: u32)
-    with scenarios {
-  with_tool(() => {
-    for sample in [Sample.of(proposals, moves), Sample.deep(seed).worded(seed)] {
-      for output in outputs_for(sample) { check_replaced(output) }
-    }
-  })
-}
-
-// How the posts in a file can reach the program.
-type Route = named | piped | reordered | with_more_posts | mistake_left_out
-
-test "a file that the posts came from is never replaced" (seed: u32) with scenarios {
-  with_tool(() => {
-    sample = Sample.deep(seed).worded(seed)
-    for route in Route.all {
-      written = if route == :mistake_left_out { "oops\n{sample.text()}" } else { sample.text() }
-      write_file("team", written)
-      run = match route {
-        :named => run_command("team -o team")
-        :piped | :mistake_left_out => run_command("-o team", input: sample.text())
-        :reordered => run_command("-o team", input: sample.reposted(seed))
-        :with_more_posts => run_command("-o team", input: "{typefaces}{written}")
-      }
-
-      expect run == sparing("team")
-      expect read_file("team") == written
-    }
-  })
-}
-
-test "an earlier map or list is replaced, even if its title looks like a post" with scenarios {
-  with_tool(() => {
-    input = "title: proposal a: Yes or no?\nproposal a: Yes"
-    for options in ["", "", " --text", " --text", ""] {
-      expect run_command("-o old{options}", input: input) == CommandResult {}
-    }
-  })
-}
-
-test "a file with any one post is never replaced, whatever else it holds" (
-  seed: u32,
-  junk: List<u8>,
-) with scenarios {
-  post = Sample.deep(seed).worded(seed).posts()[1][0]
-  files: List<List<u8>> = [
-    concat([post]),
-    concat([junk, "\n\t{post}\r\n", junk]),
-    concat(["oops\u{2028}\u{feff}{post}\nsupports nobody\n"]),
-    // This ends in an é that was saved as Latin-1.
-    concat([post, [0xe9]]),
-    concat(["<svg>\n{post}\n</svg>\n"]),
-    // These are nearly lists, with the post where a title would be or further down.
-    concat(["{post}\n\n"]),
-    concat(["{post}\n\nProposals\n"]),
-    concat(["{post}\n\nPoints\nstanding room only\n"]),
-    concat(["{post}\n\nLater\nstanding    a\n"]),
-    concat(["{post}\nsupports a\n\nProposals\nstanding    a\n"]),
-    concat(["title: T\u{2028}{post}\n\nProposals\nstanding    a\n"]),
-    concat(["{post}\n\nProposals\nstanding    a\nsupports a\n"]),
-    concat(["{post}\n\n{lease_report}"]),
-    concat(["{lease_report}{post}\n"]),
-  ]
-
-  with_tool(() => {
-    for written in files {
-      write_file("team", written)
-      expect run_command("in -o team") == sparing("team")
-      expect read_file_bytes("team") == written
-    }
-  })
-}
-
-test "any saved map or list is replaced, even if its title is one of its posts" (seed: u32)
-    with scenarios {
-  untitled = Sample.deep(seed)
-  input = Sample { ..untitled, title: untitled.posts()[0][0] }.text()
-  with_tool(() => {
-    for options in ["", " --text", " --text"] {
-      expect run_command("-o old{options}", input: input) == CommandResult {}
-    }
-  })
-}
-
-test "a list is replaced even if its points are named like the words of a note" with scenarios {
-  names: List<Text> = ["a", "and", "by", "others"]
-  partners = each("", " with a + and + others")
-  points = names.map(name => "point {name}: T\n  challenges x{partners}\n")
-  with_tool(() => {
-    run = run_command("--text", input: "point x: X\n{points.join("")}")
-    expect run.exit_code == 0
-    check_replaced(run.stdout)
-  })
-}
-
-test "an empty file or an earlier list is replaced" with scenarios {
-  with_tool(() => check_replaced(each("", old_list)))
-}
-
-test "a file with no post is spared too, even if it's nearly a map or a list" with scenarios {
-  with_tool(() => {
-    map = run_command("in").stdout
-    files: List<Text> = [
-      "\n",
-      "title: T\n",
-      "# point a: A\n",
-      "point of order: no\n",
-      "supports a\n",
-      "<svg xmlns='http://www.w3.org/2000/svg' width='9'>\n<circle r='4'/>\n</svg>\n",
-      map.trim_suffix("</svg>\n"),
-      map + map,
-      "Points\n",
-      "Points\nstanding    room only\n",
-      old_list.replace("answered by damp", "ask Ana"),
-      "# point a: A\r# point b: B\n\n{old_list}",
-    ]
-
-    for written in files { check_spared(written) }
-  })
-}
-
-test "whatever fails, the saved file is the old one or the new one" with scenarios {
-  with_tool(() => check_all_or_nothing("in -o old"))
 }
 
 test "damaged input is read or refused, and never hangs" (position: u16, new_byte: u8?) {

@@ -4,6 +4,13 @@ import random
 
 pub const showcase: [u8] = embed "../examples/showcase.debate"
 
+pub const typefaces = """
+  proposal custom: Commission a typeface
+  proposal licence: License a family
+  proposal open: Modify an open family
+
+  """
+
 // With few names, the moves of a generated debate often meet, and often make circles.
 pub type Name = a | b | c | d | e | f | g | h
 
