@@ -112,6 +112,50 @@ pub fn Sample.deep(seed: u32, size: Size? = none, has_loops: Bool = false) -> Sa
   Sample { names, proposals: names.first_items(rng.below(5)), links }
 }
 
+// Objections outnumber reasons here, so they pull harder on the proposals.
+pub fn Sample.weighing(seed: u32) -> Sample {
+  proposals = List<Text>.filled_by(8, at => "p{at}")
+  points = List<Text>.filled_by(6, at => "x{at}")
+  var rng = random.new(seed), links = List<Link>()
+  for point in points {
+    is_reason = rng.below(3) == 0
+    for target in proposals.filter(_ => rng.below(3) == 0) {
+      sources: List<Text> = if rng.below(5) == 0 { [point, "y"] } else { [point] }
+      links.push(Link { sources, is_support: is_reason != (rng.below(8) == 0), target })
+    }
+  }
+
+  Sample { names: proposals + points + ["y"], proposals, links }
+}
+
+pub type Awkward = fan | shared_by_all | one_bracket | one_line_disputed | nested | circle
+
+pub fn Sample.awkward(shape: Awkward, size: Size) -> Sample {
+  names = List<Text>.filled_by(size, id => "n{id.zero_pad(2)}")
+  var links = List<Link>()
+  for id in 1..size {
+    reason = Link { sources: [names[id]], is_support: true, target: names[0] }
+    objection = Link { ..reason, is_support: false }
+    match shape {
+      :fan => links.push(if id % 2 == 0 { objection } else { reason })
+      :shared_by_all => links.push(Link { ..reason, sources: [names[0]], target: names[id] })
+      :one_bracket => links = [Link { ..reason, sources: names[1..] }]
+      :one_line_disputed | :nested if id == 1 => links.push(reason)
+      :one_line_disputed => links.push(Link { ..objection, target: links[0].name() })
+      :nested => links.push(Link { ..objection, target: links[id - 2].name() })
+      :circle => links.push(Link { ..objection, target: names[id % (size - 1) + 1] })
+    }
+  }
+
+  proposals = if shape == :shared_by_all { names[1..] } else { names[..1] }
+  Sample { names, proposals, links }.worded(1)
+}
+
+pub fn Sample.with_any_first(self, seed: u32) -> Sample {
+  var rng = random.new(seed)
+  Sample { ..self, first: rng.choice(@proposals) }
+}
+
 const right_to_left_words: List<Text> = [
   "ننتقل",    // Arabic
   "«ـمخزن»",  // This begins with a tatweel, the letter that stretches a word.

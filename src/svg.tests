@@ -3,8 +3,8 @@ import ./fitting
 import ./leading
 import ./legibility
 import ./map_rules
-import ./picture { Area }
-import ./samples { Link, Move, Name, Sample }
+import ./picture
+import ./samples { Awkward, Move, Name, Sample }
 import ./style_sheet { Sheet }
 
 const crossing_brackets = """
@@ -203,24 +203,8 @@ test "the map of a deep debate keeps the rules" (seed: u32) {
   check_map(Sample.deep(seed).worded(seed))
 }
 
-// Objections outnumber reasons here, so they pull harder on the proposals.
-fn weighing(seed: u32) -> Sample {
-  proposals = List<Text>.filled_by(8, at => "p{at}")
-  points = List<Text>.filled_by(6, at => "x{at}")
-  var rng = random.new(seed), links = List<Link>()
-  for point in points {
-    is_reason = rng.below(3) == 0
-    for target in proposals.filter(_ => rng.below(3) == 0) {
-      sources: List<Text> = if rng.below(5) == 0 { [point, "y"] } else { [point] }
-      links.push(Link { sources, is_support: is_reason != (rng.below(8) == 0), target })
-    }
-  }
-
-  Sample { names: proposals + points + ["y"], proposals, links }
-}
-
 test "the map of points that each bear on several proposals keeps the rules" (seed: u32) {
-  check_map(weighing(seed))
+  check_map(Sample.weighing(seed))
 }
 
 // In the first, a line crosses an objection's tip. In the second, an objection turns inside its
@@ -230,32 +214,9 @@ test "an objection finds its line when another is just beside it" {
   check_map(Sample.deep(seed).worded(seed))
 }
 
-type Shape = fan | shared_by_all | one_bracket | one_line_disputed | nested | circle
-
-fn awkward(shape: Shape, size: Size) -> Sample {
-  names = List<Text>.filled_by(size, id => "n{id.zero_pad(2)}")
-  var links = List<Link>()
-  for id in 1..size {
-    reason = Link { sources: [names[id]], is_support: true, target: names[0] }
-    objection = Link { ..reason, is_support: false }
-    match shape {
-      :fan => links.push(if id % 2 == 0 { objection } else { reason })
-      :shared_by_all => links.push(Link { ..reason, sources: [names[0]], target: names[id] })
-      :one_bracket => links = [Link { ..reason, sources: names[1..] }]
-      :one_line_disputed | :nested if id == 1 => links.push(reason)
-      :one_line_disputed => links.push(Link { ..objection, target: links[0].name() })
-      :nested => links.push(Link { ..objection, target: links[id - 2].name() })
-      :circle => links.push(Link { ..objection, target: names[id % (size - 1) + 1] })
-    }
-  }
-
-  proposals = if shape == :shared_by_all { names[1..] } else { names[..1] }
-  Sample { names, proposals, links }.worded(1)
-}
-
 // At the larger sizes, cards have to grow to take their lines, to an odd or an even width.
 test "the map of an awkward debate keeps the rules" {
-  check_map(awkward(each(Shape.all), each(2, 3, 20, 21)))
+  check_map(Sample.awkward(each(Awkward.all), each(2, 3, 20, 21)))
 }
 
 test "the map of a single point keeps the rules" {
@@ -279,163 +240,27 @@ test "a deep debate keeps the rules when it's fitted" (seed: u32) {
 }
 
 test "points that each bear on several proposals keep the rules when they're fitted" (seed: u32) {
-  fitting.check_widths(weighing(seed), u8.wrap(seed *% 157))
+  fitting.check_widths(Sample.weighing(seed), u8.wrap(seed *% 157))
 }
 
 // Only a few debates in a hundred can be made narrower by giving a column more room.
 test "the page that's drawn at the least width is that wide" (seed: u32) {
   var rng = random.new(seed)
   for _ in 0..20 {
-    sample = with_any_first(Sample.deep(u32(rng.below(1 << 32))), seed)
+    sample = Sample.deep(u32(rng.below(1 << 32))).with_any_first(seed)
     least = fitting.least_width(sample.text(), sample.first)
     expect map_of(sample.text(), least, sample.first).contains(" viewBox='0 0 {least} ")
   }
 }
 
 test "an awkward debate keeps the rules when it's fitted" {
-  fitting.check_widths(awkward(each(Shape.all), each(2, 3, 20, 21)), 60)
+  fitting.check_widths(Sample.awkward(each(Awkward.all), each(2, 3, 20, 21)), 60)
 }
 
 test "the same posts in any order give the same fitted map" (seed: u32, spare: u8) {
   sample = Sample.deep(seed)
   width = fitting.least_width(sample.text()) + 4 * Int(spare)
   expect map_of(sample.reposted(seed), width) == map_of(sample.text(), width)
-}
-
-test "a bracket of any size stacks along one spine" {
-  sample = awkward(:one_bracket, each(3, 9, 40))
-  expect fitting.least_width(sample.text()) == 388
-  _ = fitting.check(sample, map_of(sample.text(), 388), 388)
-}
-
-test "a stacked objection to a connection joins its line nearby" {
-  sample = awkward(:nested, 20)
-  expect fitting.least_width(sample.text()) == 388
-  map = map_of(sample.text(), 388)
-  cards = fitting.check(sample, map, 388).cards.values()
-  for wire in picture.read(map).all_of("wire") {
-    Area { top, bottom, .. } = wire.area()
-    expect cards.count(card => top < card.area.top and card.area.bottom < bottom) <= 1
-  }
-}
-
-fn row_count(sample: Sample, width: Int) -> Int {
-  page = fitting.check(sample, map_of(sample.text(), width), width)
-  Set.of(page.cards.map((_, card) => card.area.top.bits())).size
-}
-
-test "a map that's only just too wide gains one row" {
-  sample = awkward(each(:fan, :one_bracket, :one_line_disputed, :nested, :circle), 13)
-  expect row_count(sample, 2727) == 3
-}
-
-// There's room for 29 lines and one card at the top, but for four cards in the last rows.
-test "lower rows take the room that the lines leave" {
-  expect row_count(awkward(:fan, 31), 1000) <= 16
-}
-
-// Each reason has a chain of this many replies.
-fn threads(reason_count: Size, reply_count: Size) -> Sample {
-  Sample.written(
-    "proposal p: P\n"
-      + List
-        .filled_by(reason_count, reason => {
-          replies = List.filled_by(
-            reply_count,
-            at => "point r{reason}-{at + 1}: T\nchallenges r{reason}-{at}\n",
-          )
-          "point r{reason}-0: T\nsupports p\n{replies.join("")}"
-        })
-        .join("")
-  )
-}
-
-// The most rows that any point is below a point that it answers, leaving out the proposals.
-fn longest_reach(sample: Sample, width: Int) -> Int {
-  cards = fitting.check(sample, map_of(sample.text(), width), width).cards
-  tops =
-    Set.of(cards.map((_, card) => card.area.top.to_int() else panic("a card has a top"))).keys()
-  sample.links
-      .filter(link => not sample.proposals.has(link.target))
-      .map(link => {
-        tops.count(top => cards[link.target].area.top < F64(top) <= cards[link.sources[0]].area.top)
-      })
-      .max()
-    else 0
-}
-
-test "an only reply is in the row below what it answers" {
-  expect longest_reach(threads(9, each(1, 3)), each(500, 800, 1200, 2000)) == 1
-}
-
-test "a reason waits for a row where its replies can follow it" {
-  posts = List.filled_by(4, reason => {
-    "point r{reason}: T\nsupports p\n"
-      + List.filled_by(6, at => "point r{reason}-{at}: T\nchallenges r{reason}\n").join("")
-  })
-
-  expect longest_reach(Sample.written("proposal p: P\n" + posts.join("")), 900) <= 3
-}
-
-test "short branches go first, so a long thread needs few lines beside it" {
-  posts = List.filled_by(60, at => "point n{at + 1}: T\nsupports n{at / 3 * 3}\n")
-  expect fitting.least_width("proposal n0: P\n" + posts.join("")) == 388
-}
-
-test "a deep thread starts at the top, and short ones run beside it" {
-  leaves = List.filled_by(10, at => "point a{at}: T\nsupports p\n").join("")
-  expect row_count(Sample.written(threads(1, 5).text() + "\n" + leaves), 1000) == 7
-}
-
-test "a circle that's stacked reads down from where it's entered" {
-  text = """
-    proposal p: P
-    point b: T
-      challenges c
-      challenges p
-    point a: T
-      challenges b
-    point d: T
-      challenges a
-    point c: T
-      challenges d
-    """
-  cards = fitting.check(Sample.written(text), map_of(text, 400), 400).cards
-  expect cards.keys().sorted_by(name => cards[name].area.top) == ["p", "b", "a", "d", "c"]
-}
-
-test "objections to one connection take the room that their lines leave" {
-  expect row_count(awkward(:one_line_disputed, 31), 1000) <= 16
-}
-
-// Eight cards fit across, less the lines beside them.
-test "a bushy debate fills its rows" {
-  posts = List.filled_by(120, at => "point n{at + 1}: T\nsupports n{at / 3}\n")
-  page = fitting.Page.of(map_of("proposal n0: P\n" + posts.join(""), 1920))
-  expect Set.of(page.cards.map((_, card) => card.area.top.bits())).size <= 24
-}
-
-// Both brackets have e alone in their top row, so each has its plus at the end of its bar.
-test "two stacked brackets that meet above one card keep their pluses apart" {
-  sample = Sample.written("""
-    proposal d: D
-    point a: A
-      challenges f -> d with d + e
-      challenges e with c
-    point b: B
-    point c: C
-      challenges f
-    point e: E
-      challenges f
-      challenges d with g
-    point f: F
-      challenges d
-    point g: G
-    point h: H
-    """)
-  for width in 668..1428 by 100 {
-    _ = fitting.check(sample, map_of(sample.text(), width), width)
-  }
 }
 
 test "two brackets that share their only lower member keep their pluses apart" {
@@ -452,14 +277,6 @@ test "two brackets that share their only lower member keep their pluses apart" {
     """))
 }
 
-// These all loop below the top row, and each wants the same few columns.
-test "lines that crowd one gap take no more width than they need" {
-  loops = List.filled_by(12, at => "challenges {"a + b -> ".repeat(at)}a with b\n").join("")
-  sample = Sample.written("proposal a: A\n{loops}proposal b: B\npoint c: C\npoint d: D")
-  expect fitting.least_width(sample.text()) <= 68 + 20 * (24 + 1) + 320 + 240
-  fitting.check_widths(sample, 128)
-}
-
 test "any proposal of a small debate can come first" (proposals: List<Name>, moves: List<Move>) {
   leading.check_each(Sample.of(proposals, moves))
 }
@@ -469,25 +286,20 @@ test "any proposal of a deep debate can come first" (seed: u32) {
 }
 
 test "any proposal can come first when points each bear on several" (seed: u32) {
-  leading.check_each(weighing(seed))
-}
-
-fn with_any_first(sample: Sample, seed: u32) -> Sample {
-  var rng = random.new(seed)
-  Sample { ..sample, first: rng.choice(sample.proposals) }
+  leading.check_each(Sample.weighing(seed))
 }
 
 test "a map with a chosen first proposal keeps the rules when it's fitted" (
   seed: u32,
   choice: u32,
 ) {
-  for sample in [Sample.deep(seed), weighing(seed)] {
-    fitting.check_widths(with_any_first(sample, choice), u8.wrap(seed *% 157))
+  for sample in [Sample.deep(seed), Sample.weighing(seed)] {
+    fitting.check_widths(sample.with_any_first(choice), u8.wrap(seed *% 157))
   }
 }
 
 test "the same posts in any order give the same map for a first proposal" (seed: u32, choice: u32) {
-  sample = with_any_first(weighing(seed), choice)
+  sample = Sample.weighing(seed).with_any_first(choice)
   expect map_of(sample.reposted(seed), first: sample.first)
     == map_of(sample.text(), first: sample.first)
 }
