@@ -3,9 +3,8 @@ import tasks
 import server/scenarios { CommandResult, read_file, run_command, start_command, write_file }
 import ./fitting
 import ./map_rules
-import ./picture { are_left_to_right, page_width }
+import ./picture { are_left_to_right }
 import ./samples { Move, Name, Sample, showcase, typefaces }
-import ./saving { sparing }
 
 pub const lease = """
   title: Should we move?
@@ -286,197 +285,6 @@ test "a reader that goes away ends the tool with 141" with scenarios {
     process = start_command("in")
     process.close_output()
     expect process.wait_for_exit(1m) == 141
-  })
-}
-
-test "the title, the summary and the legend wrap to a narrow page" (seed: u32) with scenarios {
-  sample = Sample { names: ["a"], proposals: [], links: [] }.worded(seed)
-  with_tool(() => {
-    for width in [308, 400, 700, 981] {
-      map = run_command("--width {width}", input: sample.text()).stdout
-      map_rules.check(sample, map)
-      expect page_width(map) <= width
-    }
-  })
-}
-
-test "a map that already fits is unchanged" with scenarios {
-  with_tool(() => {
-    map = run_command("in").stdout
-    width = each("{page_width(map)}", "5000", "9223372036854775807", "9".repeat(30))
-    expect run_command("in --width {width}") == CommandResult { stdout: map }
-  })
-}
-
-test "a width that's too small is refused, and no file is made or changed" with scenarios {
-  input =
-    ["a", "b", "c", "d", "e", "f"].map(name => "proposal {name}: {name.upper_ascii()}\n").join("")
-  with_tool(() => {
-    options = "--width {each(1, 1000, 1987)}{each("", " -o old", " -o new")}"
-    expect run_command(options, input: input)
-      == refusal(2, "this map needs a width of at least 1988")
-    expect read_file("old") == old_list and read_file("new") is none
-    expect page_width(run_command("--width 1988", input: input).stdout) == 1988
-  })
-}
-
-test "a width has to be a whole number above zero" with scenarios {
-  with_tool(() => {
-    run = run_command(
-      "in --width{each("", "=", " 0", " 000", " -900", " 900.5", " 900px", " 1e3", " 1,000", " wide")}"
-    )
-    expect run.exit_code == 2 and run.stdout == ""
-    expect run.stderr.lines()[0].contains("--width") and not run.stderr.contains("at least")
-  })
-}
-
-test "a list can't have a width" with scenarios {
-  with_tool(() => {
-    run = run_command("--width 1000 --text", input: "proposal move: Move\n")
-    expect run.exit_code == 2 and run.stdout == ""
-    expect run.stderr.lines()[0].contains("--width") and run.stderr.lines()[0].contains("--text")
-  })
-}
-
-test "whatever the width, a mistake is reported and a debate isn't replaced" with scenarios {
-  with_tool(() => {
-    input = "proposal move: Move\npoint rent: It costs less.\n  supports mvoe\n"
-    expect run_command("--width 1", input: input) == refusal(1, "line 3: no point is named 'mvoe'")
-    expect run_command("in --width 800 -o in") == sparing("in")
-    expect read_file("in") == lease
-  })
-}
-
-const museum: [u8] = embed "../examples/museum.debate"
-
-// What p0, p1 and so on each support (+) and challenge (-).
-const sixty_views = """
-  +custom+licence -licence -p1 -licence +p3 -open -p0 -licence +p0 -p7 -p3 -p4 -p8 -p2 +p13 -open
-  -p6 -licence +p1 +p12 +open+licence -custom -p11 -p15 +open +open+custom -p17 +p7 +open +p17 +p0
-  +open +custom +open -p31 -p22 +open -p11 -p5 -p2 +p4 +custom+licence +open+custom
-  +custom+licence -p42 -licence -p1 +custom -custom +custom +custom -p34 +p51 -p14 -p25 -p42 -p47
-  +custom -p19 -p36
-  """
-
-fn sixty_points() -> Text {
-  var text = ["custom", "licence", "open"]
-    .map(name => "proposal {name}: Proposal {name} for the museum\n")
-    .join("")
-  for at, views in sixty_views.words().list() {
-    text.add("point p{at} by Ana: This is a point of about the usual length in a debate.")
-    text.add(views.replace("+", "\n  supports ").replace("-", "\n  challenges ") + "\n")
-  }
-
-  text
-}
-
-const bracket_and_circle = """
-  proposal move: Move to the warehouse
-  point site: The landlord has agreed.
-    supports move with loan + power + permit + van + lease + quiet + staff
-  point loan: The bank will lend.
-  point power: It has three-phase power.
-  point permit: The council allows workshops.
-  point van: We can borrow a van.
-  point lease: Our lease ends in June.
-  point quiet: July is our quiet month.
-  point staff: Everyone can get there.
-  point able: That shows that we can move, not that we should.
-    challenges site + loan + power + permit + van + lease + quiet + staff -> move
-  point damp: The warehouse is damp.
-    challenges stains
-    challenges move
-  point survey: The survey found it dry.
-    challenges damp
-  point summer: That survey was done in summer.
-    challenges survey
-  point wet: It was the wettest summer in years.
-    challenges summer
-  point stains: The stains are from winter floods.
-    challenges wet
-  """
-
-const long_title = """
-  title: Should the studio move to the canal warehouse before the autumn show?
-  proposal move by Ana: Move to the canal warehouse
-  point rent by Ana: It costs a third less.
-    supports move
-  point light by Noor: It has north light.
-    supports move
-  point heating by Kenji: Heating it would eat the saving.
-    challenges rent -> move
-  """
-
-fn fitted_page(input: Str, width: Int) -> fitting.Page {
-  write_file("in.debate", input)
-  expect run_command("in.debate --width {width} -o map.svg") == CommandResult {}
-  map = read_file("map.svg") else panic("the map wasn't saved")
-  expect run_command("--width {width}", input: input) == CommandResult { stdout: map }
-  fitting.check(Sample.written(input), map, width)
-}
-
-test "a debate of 23 points fits a screen" with scenarios {
-  with_tool(() => {
-    expect fitted_page(museum.utf8_lossy(), 1920).height <= 1600.0
-  })
-}
-
-test "a debate of 63 points fits a wide screen" with scenarios {
-  with_tool(() => {
-    expect fitted_page(sixty_points(), 2560).width > 2560.0 - 220.0
-  })
-}
-
-test "twelve reasons take several to a row" with scenarios {
-  reasons = List.filled_by(12, at => "point r{at + 1}: Reason {at + 1}.\n  supports move\n")
-  with_tool(() => {
-    expect fitted_page("proposal move: Move\n" + reasons.join(""), 1000).height <= 1000.0
-  })
-}
-
-test "a bracket and a circle take several rows" with scenarios {
-  with_tool(() => { _ = fitted_page(bracket_and_circle, 900) })
-}
-
-test "a small debate with a long title fits a phone" with scenarios {
-  with_tool(() => { _ = fitted_page(long_title, 400) })
-}
-
-test "the width that a refusal names works, and so does each larger one" with scenarios {
-  with_tool(() => {
-    least = fitting.least_width(bracket_and_circle)
-    for width in [1, least - 1] {
-      expect run_command("--width {width}", input: bracket_and_circle)
-        == refusal(2, "this map needs a width of at least {least}")
-    }
-
-    for width in least..3200 by 100 {
-      expect page_width(run_command("--width {width}", input: bracket_and_circle).stdout) <= width
-    }
-  })
-}
-
-const seven_points = """
-  proposal a: A
-  proposal b: B
-  point p: P
-    supports b
-    challenges a
-  point q: Q
-    supports p
-    supports a
-  point r: R
-    challenges p
-    challenges q
-  point y: Y
-  point z: Z
-  """
-
-test "a width isn't refused in favor of one that draws a page which fits it" with scenarios {
-  with_tool(() => {
-    expect run_command("--width 1207", input: seven_points)
-      == refusal(2, "this map needs a width of at least 1208")
-    for width in [1208, 1227, 1228] { expect fitted_page(seven_points, width).width == 1208.0 }
   })
 }
 

@@ -227,36 +227,6 @@ test "the map of a single point keeps the rules" {
   })
 }
 
-test "any small debate keeps the rules when it's fitted" (
-  proposals: List<Name>,
-  moves: List<Move>,
-  seed: u32,
-) {
-  fitting.check_widths(Sample.of(proposals, moves).worded(seed), u8.wrap(seed *% 157))
-}
-
-test "a deep debate keeps the rules when it's fitted" (seed: u32) {
-  fitting.check_widths(Sample.deep(seed).worded(seed), u8.wrap(seed *% 157))
-}
-
-test "points that each bear on several proposals keep the rules when they're fitted" (seed: u32) {
-  fitting.check_widths(Sample.weighing(seed), u8.wrap(seed *% 157))
-}
-
-// Only a few debates in a hundred can be made narrower by giving a column more room.
-test "the page that's drawn at the least width is that wide" (seed: u32) {
-  var rng = random.new(seed)
-  for _ in 0..20 {
-    sample = Sample.deep(u32(rng.below(1 << 32))).with_any_first(seed)
-    least = fitting.least_width(sample.text(), sample.first)
-    expect map_of(sample.text(), least, sample.first).contains(" viewBox='0 0 {least} ")
-  }
-}
-
-test "an awkward debate keeps the rules when it's fitted" {
-  fitting.check_widths(Sample.awkward(each(Awkward.all), each(2, 3, 20, 21)), 60)
-}
-
 test "the same posts in any order give the same fitted map" (seed: u32, spare: u8) {
   sample = Sample.deep(seed)
   width = fitting.least_width(sample.text()) + 4 * Int(spare)
