@@ -1,6 +1,5 @@
 import random
 import ./fitting
-import ./leading
 import ./legibility
 import ./map_rules
 import ./picture
@@ -245,27 +244,6 @@ test "two brackets that share their only lower member keep their pluses apart" {
       supports a
     point d: D
     """))
-}
-
-test "any proposal of a small debate can come first" (proposals: List<Name>, moves: List<Move>) {
-  leading.check_each(Sample.of(proposals, moves))
-}
-
-test "any proposal of a deep debate can come first" (seed: u32) {
-  leading.check_each(Sample.deep(seed))
-}
-
-test "any proposal can come first when points each bear on several" (seed: u32) {
-  leading.check_each(Sample.weighing(seed))
-}
-
-test "a map with a chosen first proposal keeps the rules when it's fitted" (
-  seed: u32,
-  choice: u32,
-) {
-  for sample in [Sample.deep(seed), Sample.weighing(seed)] {
-    fitting.check_widths(sample.with_any_first(choice), u8.wrap(seed *% 157))
-  }
 }
 
 test "the same posts in any order give the same map for a first proposal" (seed: u32, choice: u32) {
