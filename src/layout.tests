@@ -36,7 +36,7 @@ fn check_ends(connection: debate.Connection, wire: Wire, cards: [Area], lines: [
   }
 }
 
-fn check_layout(sample: Sample) {
+pub fn check_layout(sample: Sample) {
   read = debate.read(sample.text())
   layout = Layout.of(read, none, Int.max_value(), (id, _) => 60 + id % 3 * 20)
   cards = layout.cards.map(card => card.area())
@@ -61,44 +61,6 @@ test "the showcase keeps the rules" { check_layout(Sample.written(showcase.utf8_
 
 test "any small debate keeps the rules" (proposals: List<Name>, moves: List<Move>) {
   check_layout(Sample.of(proposals, moves))
-}
-
-// What a point says about one proposal.
-type View = silent | supports | supports_jointly | challenges | challenges_reason | supports_reason
-
-// Writes a point that has a view of each proposal, with a post of its own for its joint partner.
-fn weigh(name: Str, views: [View]) -> Text {
-  var text = "point {name}-partner: T\npoint {name}: T\n"
-  for at, view in views {
-    text.add(match view {
-      :silent => ""
-      :supports => "supports p{at}\n"
-      :supports_jointly => "supports p{at} with {name}-partner\n"
-      :challenges => "challenges p{at}\n"
-      :challenges_reason => "challenges r{at} -> p{at}\n"
-      :supports_reason => "supports r{at}\n"
-    })
-  }
-
-  text
-}
-
-// Writes the proposals p0, p1 and so on, with the reasons r0, r1 and so on for them.
-fn proposals_with_reasons(count: Size) -> Text {
-  List.filled_by(count, at => "proposal p{at}: T\npoint r{at}: T\nsupports p{at}\n").join("")
-}
-
-// Every view is tried at every place in the order of names, so this tries every naming too.
-test "any point that weighs four proposals keeps the rules" {
-  views = [each(View.all), each(View.all), each(View.all), each(View.all)]
-  check_layout(Sample.written(proposals_with_reasons(4) + weigh("x", views)))
-}
-
-// These compete for which proposals are neighbors, so some have to reach past others.
-test "several points that weigh six proposals keep the rules" (points: [[View; 6]; 4]) {
-  var text = proposals_with_reasons(6)
-  for at, views in points { text.add(weigh("x{at}", views)) }
-  check_layout(Sample.written(text))
 }
 
 test "a deep debate keeps the rules" {

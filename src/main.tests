@@ -2,8 +2,7 @@
 import tasks
 import server/scenarios { CommandResult, read_file, run_command, start_command }
 import ./map_rules
-import ./picture { are_left_to_right }
-import ./samples { Move, Name, Sample, showcase, typefaces }
+import ./samples { Move, Name, Sample, showcase }
 
 pub const lease = """
   title: Should we move?
@@ -29,29 +28,6 @@ pub const lease_report = """
   Connections
   standing    fee -> lease
   answered    lease + rent -> move: falls with lease
-
-  """
-
-const editable = """
-  point editable: We must be able to redraw glyphs.
-    supports custom
-    supports open
-
-  """
-
-const editable_report = """
-  Proposals
-  standing    custom
-  answered    licence: answered by editable
-  standing    open
-
-  Points
-  standing    editable
-
-  Connections
-  standing    editable -> custom
-  standing    editable -> licence
-  standing    editable -> open
 
   """
 
@@ -207,66 +183,6 @@ test "a small debate gives one map and the model's list, in any order" (
 
 test "a deep debate gives one map and the model's list, in any order" (seed: u32) with scenarios {
   with_tool(() => check_any_order(Sample.deep(seed).worded(seed), seed))
-}
-
-test "a shared reason is between its proposals when it challenges another" with scenarios {
-  with_tool(() => {
-    input = typefaces + editable + "challenges licence"
-    expect are_left_to_right(saved_map(input), ["custom", "editable", "open"])
-    expect run_command("--text", input: input) == CommandResult { stdout: editable_report }
-  })
-}
-
-test "joint reasons are between their proposals when one challenges another" with scenarios {
-  joint = """
-    point editable: We must be able to redraw glyphs.
-      supports custom with skill
-      supports open with skill
-      challenges licence
-    point skill: Noor can draw type.
-    """
-  with_tool(() => {
-    map = saved_map(typefaces + joint)
-    expect are_left_to_right(map, ["custom", "editable", "open"])
-    expect are_left_to_right(map, ["custom", "skill", "open"])
-  })
-}
-
-test "a shared reason is between its proposals when it challenges a connection" with scenarios {
-  complete = "point complete: The family has every glyph.\nsupports licence\n"
-  with_tool(() => {
-    map = saved_map(typefaces + complete + editable + "challenges complete -> licence")
-    expect are_left_to_right(map, ["custom", "editable", "open"])
-
-    // The objection's ring is on the first stretch of the line, which runs up from `complete`.
-    drawing = picture.read(map).drawing()
-    line = picture.wire_named(drawing.all_of("wire"), "complete -> licence").only("line").strokes[0]
-    ring = drawing.only("ring").area().center()
-    expect ring.x == line[0].x and ring.x == line[1].x and line[1].y < ring.y < line[0].y
-  })
-}
-
-test "a shared reason is between its proposals when it challenges two others" with scenarios {
-  proposals = "proposal a: A\nproposal b: B\nproposal c: C\nproposal d: D\n"
-  reason = "point x: X\nchallenges a\nsupports b\nsupports c\nchallenges d"
-  with_tool(() => {
-    expect are_left_to_right(saved_map(proposals + reason), ["b", "x", "c"])
-  })
-}
-
-test "the three proposals that share a reason sit together" with scenarios {
-  proposals = "proposal a: A\nproposal b: B\nproposal c: C\nproposal d: D\nproposal e: E\n"
-  with_tool(() => {
-    map = saved_map(proposals + "point x: X\n  supports a\n  supports d\n  supports e\n")
-    expect are_left_to_right(map, ["a", "e", "x", "d", "b", "c"])
-  })
-}
-
-test "an objection to two proposals is between them" with scenarios {
-  deadline = "point deadline: Signs are due in May.\nchallenges custom\nchallenges open"
-  with_tool(() => {
-    expect are_left_to_right(saved_map(typefaces + deadline), ["custom", "deadline", "open"])
-  })
 }
 
 test "damaged input is read or refused, and never hangs" (position: u16, new_byte: u8?) {

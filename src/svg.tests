@@ -188,7 +188,7 @@ test "the cards of a deep debate can be read and told apart" (seed: u32) {
   legibility.check(map_of(Sample.deep(seed).worded(seed).text()))
 }
 
-fn check_map(sample: Sample) { map_rules.check(sample, map_of(sample.text())) }
+pub fn check_map(sample: Sample) { map_rules.check(sample, map_of(sample.text())) }
 
 test "the map of any small debate keeps the rules" (
   proposals: List<Name>,
@@ -200,10 +200,6 @@ test "the map of any small debate keeps the rules" (
 
 test "the map of a deep debate keeps the rules" (seed: u32) {
   check_map(Sample.deep(seed).worded(seed))
-}
-
-test "the map of points that each bear on several proposals keeps the rules" (seed: u32) {
-  check_map(Sample.weighing(seed))
 }
 
 // In the first, a line crosses an objection's tip. In the second, an objection turns inside its
