@@ -1,5 +1,7 @@
 import random
+import server/scenarios { CommandResult, run_command }
 import ./debate { mistake_in }
+import ./main { lease, lease_report, refusal, with_tool }
 import ./samples { Sample }
 
 test "reads a title, posts and what they bear on" {
@@ -70,6 +72,13 @@ test "a no-break space is kept between the words of a title or a text, and no ot
   expect transcript.posts[0].text == "1{kept}2{kept}3 4 5"
 }
 
+test "a list has plain spaces in place of no-break ones" with scenarios {
+  with_tool(() => {
+    expect run_command("--text", input: lease.replace(" ", each("\u{a0}", "\u{202f}", "\u{2007}")))
+      == CommandResult { stdout: lease_report }
+  })
+}
+
 test "a heading ends at the first colon that any space follows" {
   space = spaces[each(0..spaces.size)]
   post = read("point a by Bo, 09:30::_One:_two".replace("_", space)).posts[0]
@@ -87,6 +96,37 @@ test "any line breaks and spaces give the same posts, on the same lines" (seed: 
   expect without_no_break_spaces(read(varied)) == read(plain)
 }
 
+test "a mistake has the same line number with any line break" {
+  end = line_ends[each(0..line_ends.size)]
+  expect mistake_in(concat(["point a: A{end}{end}", [255]])) == "3: the line isn't UTF-8"
+}
+
+test "an objection counts when it follows a soft line break" with scenarios {
+  with_tool(() => {
+    input = "proposal a: Yes\npoint b: No\u{2028}  challenges a\n"
+    expect run_command("--text", input: input).stdout.contains("answered    a: answered by b")
+  })
+}
+
+test "files that each began with a byte-order mark can be joined" with scenarios {
+  input =
+    "\u{feff}proposal move: Move\n\u{feff}point damp: The warehouse is damp.\n  challenges move\n"
+  listed = """
+    Proposals
+    answered    move: answered by damp
+
+    Points
+    standing    damp
+
+    Connections
+    standing    damp -> move
+
+    """
+  with_tool(() => {
+    expect run_command("--text", input: input) == CommandResult { stdout: listed }
+  })
+}
+
 // Two come together where one of the joined files was empty.
 test "byte-order marks at the start of any lines change nothing" (seed: u32) {
   plain = "# A remark.\n\n{Sample.deep(seed).worded(seed).text()}"
@@ -96,6 +136,17 @@ test "byte-order marks at the start of any lines change nothing" (seed: u32) {
   }
 
   expect read(joined) == read(plain)
+}
+
+test "a file that was joined on in the middle of a line is refused" with scenarios {
+  input = "\u{feff}proposal move: Move\npoint near: We are near the station."
+    + "\u{feff}point damp: It is damp.\n  challenges move\n"
+  with_tool(() => {
+    expect run_command("--text", input: input) == refusal(
+      1,
+      "line 2: there's a byte-order mark inside the line, so a line break may be missing",
+    )
+  })
 }
 
 // The cut may come anywhere in a title, a post, a connection or a comment's words.
@@ -111,9 +162,59 @@ test "a file that's joined on in the middle of any line is refused at that line"
   }
 }
 
-test "a mistake has the same line number with any line break" {
-  end = line_ends[each(0..line_ends.size)]
-  expect mistake_in(concat(["point a: A{end}{end}", [255]])) == "3: the line isn't UTF-8"
+test "an objection below a commented-out post is refused" with scenarios {
+  input = """
+    proposal move: Move
+    proposal stay: Stay
+    point near: We're near the station.
+      supports stay
+    # point damp: The warehouse is damp.
+      challenges move
+    """
+  with_tool(() => {
+    expect run_command("--text", input: input)
+      == refusal(1, "line 6: 'challenges' has no point, since its post is commented out on line 5")
+  })
+}
+
+test "a remark, or a post that's wholly commented out, changes nothing" with scenarios {
+  input = """
+    proposal move: Move
+    proposal stay: Stay
+    point near: We're near the station.
+    # Timed on foot: four minutes.
+      supports stay
+    # point damp: The warehouse is damp.
+    #   challenges move
+    point rent: The warehouse costs less.
+      supports move
+    """
+  listed = """
+    Proposals
+    standing    move
+    standing    stay
+
+    Points
+    standing    near
+    standing    rent
+
+    Connections
+    standing    near -> stay
+    standing    rent -> move
+
+    """
+  with_tool(() => {
+    expect run_command("--text", input: input) == CommandResult { stdout: listed }
+  })
+}
+
+test "a direction mark doesn't hide a commented-out post" with scenarios {
+  input = "proposal move: Move\npoint near: We are near the station.\n"
+    + "#\u{200f} point damp: It is damp.\n  challenges move\n"
+  with_tool(() => {
+    expect run_command("--text", input: input)
+      == refusal(1, "line 4: 'challenges' has no point, since its post is commented out on line 3")
+  })
 }
 
 fn direction_marks() -> List<Text> {

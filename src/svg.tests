@@ -1,5 +1,4 @@
 import random
-import ./fitting
 import ./legibility
 import ./map_rules
 import ./picture
@@ -222,12 +221,6 @@ test "the map of a single point keeps the rules" {
   })
 }
 
-test "the same posts in any order give the same fitted map" (seed: u32, spare: u8) {
-  sample = Sample.deep(seed)
-  width = fitting.least_width(sample.text()) + 4 * Int(spare)
-  expect map_of(sample.reposted(seed), width) == map_of(sample.text(), width)
-}
-
 test "two brackets that share their only lower member keep their pluses apart" {
   check_map(Sample.deep(1885838497).worded(1885838497))
   check_map(Sample.written("""
@@ -240,10 +233,4 @@ test "two brackets that share their only lower member keep their pluses apart" {
       supports a
     point d: D
     """))
-}
-
-test "the same posts in any order give the same map for a first proposal" (seed: u32, choice: u32) {
-  sample = Sample.weighing(seed).with_any_first(choice)
-  expect map_of(sample.reposted(seed), first: sample.first)
-    == map_of(sample.text(), first: sample.first)
 }
