@@ -1,3 +1,6 @@
+import server/scenarios { run_command }
+import ./main { refusal, with_tool }
+
 pub fn mistake_in(input: [u8]) -> Text {
   _ = read(input) catch e { return "{e.line}: {e.message}" }
   "no mistake"
@@ -37,6 +40,24 @@ test "a reference that can't be followed is a mistake" {
   expect mistake_in(joint + "challenges p -> a") == "5: there's no connection 'p -> a'"
   expect mistake_in(joint + "challenges a -> p")
     == "5: there's no connection 'a -> p', but there is 'a + b -> p'"
+}
+
+test "naming one member of a challenged bracket is refused, with the bracket's name"
+    with scenarios {
+  input = """
+    proposal move: Move
+    point rent: It costs less.
+      supports move with lease
+    point lease: We can end our lease.
+    point heating: Heating would eat the saving.
+      challenges rent -> move
+    """
+  with_tool(() => {
+    expect run_command("--text", input: input) == refusal(
+      1,
+      "line 6: there's no connection 'rent -> move', but there is 'lease + rent -> move'",
+    )
+  })
 }
 
 test "a name or a connection can't have two meanings" {

@@ -79,6 +79,28 @@ test "a list has plain spaces in place of no-break ones" with scenarios {
   })
 }
 
+test "spaces and line breaks of several kinds can be mixed" with scenarios {
+  input = "title:\u{a0}Save 10\u{202f}000\u{a0}€   a year?\r\n"
+    + "proposal\u{a0}move by Ana, Tue 09:30: Move: it's time.\r\n"
+    + "point\trent:\u{a0}It costs\u{2007}less.\u{2028}  supports\u{a0}MOVE\r\n"
+  listed = """
+    Save 10 000 € a year?
+
+    Proposals
+    standing    move
+
+    Points
+    standing    rent
+
+    Connections
+    standing    rent -> move
+
+    """
+  with_tool(() => {
+    expect run_command("--text", input: input) == CommandResult { stdout: listed }
+  })
+}
+
 test "a heading ends at the first colon that any space follows" {
   space = spaces[each(0..spaces.size)]
   post = read("point a by Bo, 09:30::_One:_two".replace("_", space)).posts[0]
