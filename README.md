@@ -1,44 +1,71 @@
 # Team Argument Map
 
-`argmap` lays out a written debate as an SVG, and shows which points still stand once the replies
-are taken into account. Proposals go side by side, with shared reasons between them. Joint reasons
-get a bracket, and an objection to a connection ends on that connection's line.
+`argmap` is for a team that debates in writing. It draws the debate as an SVG map, and shows which
+points still stand once the replies are taken into account. Here is a small debate, which is in
+examples/move.debate:
 
-    stet build -o tmp/argmap                          # builds it
-    tmp/argmap examples/showcase.debate -o tmp/map.svg
-    tmp/argmap examples/showcase.debate --text        # lists the statuses instead
-    tmp/argmap examples/museum.debate --width 1920 -o tmp/map.svg   # fits it to a screen
-    tmp/argmap examples/museum.debate --first open -o tmp/map.svg   # begins with that proposal
+```text
+title: Should we move?
 
-It reads standard input if there's no file, and prints if there's no `-o`. It exits with 1 for a
-mistake in the debate, with 2 for a wrong option, a `--first` that names no proposal, a width that's
-too small, input that it can't read or a file that it won't replace, and with 3 if it can't write the
-output.
+proposal move by Ana: Move to the canal warehouse
+proposal stay by Kenji: Stay and refit
 
-`-o` only replaces a file that's empty, or that has the form of a map or a list that `argmap` saves.
-It replaces that file whole or not at all. It leaves any other file as it was, and says that it
-`would overwrite` it. Devices and pipes are just written to. A list's title can be any line, so one
-post, a blank line and an untitled list count as a list, and `-o` replaces them.
+point rent by Ana: The warehouse costs a third less.
+  supports move with lease
+point lease: We can end our lease in June.
+point heating by Kenji: Heating it would eat the saving.
+  challenges rent + lease -> move
+point near by Noor: We're near the station now.
+  supports stay
+```
+
+Run these commands in this folder. They build the program, save the debate's map as tmp/move.svg,
+which any browser can open, and list the statuses.
+
+```sh
+stet build -o tmp/argmap
+tmp/argmap examples/move.debate -o tmp/move.svg
+tmp/argmap examples/move.debate --text
+```
+
+The last command prints this list:
+
+```text
+Should we move?
+
+Proposals
+answered    move: none of its reasons holds
+standing    stay
+
+Points
+standing    heating
+standing    lease
+standing    near
+standing    rent
+
+Connections
+answered    lease + rent -> move: answered by heating
+standing    near -> stay
+standing    heating -> lease + rent -> move
+```
+
+The cheaper rent and the end of the lease only make a reason together. Nobody has answered Kenji's
+objection to that reason, so the proposal to move has nothing left to stand on.
+
+On the map, the proposals go side by side, with shared reasons between them. Joint reasons get a
+bracket, and an objection to a connection ends on that connection's line. There are two larger
+debates in examples/. Add `--width 1920` to fit a map to a screen, or `--first stay` to begin with
+that proposal.
+
+The rest of this page is the fine print, and its last section says what's proved and what's only
+tested.
 
 ## Writing a debate
 
-    title: Should we move?
-
-    proposal move by Ana: Move to the canal warehouse
-    proposal stay by Kenji: Stay and refit
-
-    point rent by Ana: The warehouse costs a third less.
-      supports move with lease
-    point lease: We can end our lease in June.
-    point heating by Kenji: Heating it would eat the saving.
-      challenges rent + lease -> move
-    point loan by Noor: The bank will lend for either.
-      supports move
-      supports stay
-
 Each point takes one line: `proposal` or `point`, a one-word name, `by` and an author if you like,
-a colon, and its text. The lines below it say what it bears on. Posts can come in any order, and a
-line that begins with `#` is a comment.
+a colon, and its text. The lines below it say what it bears on, and together they make a post.
+Posts can come in any order. A debate may have one `title:` line, and a line that begins with `#` is a
+comment.
 
 | Below a point | It means |
 |-|-|
@@ -78,17 +105,39 @@ A card says why it doesn't stand, and so does a line if you hover over it.
 
 ## Reading the map
 
+Each status has its own icon and its own color of band, and a card's words have a contrast of at least
+4.5 to 1. A line's dashes show its status, and its color shows whether it supports or challenges. No
+two lines merge.
+
 A bracket may pass over cards that aren't in it. A square stud marks where each of its legs meets a
 member, and that card names the bracket in small print, as in `supports move with lease`.
 
 The first letter of the title or of a point's text decides which side it's set from. If that letter
 is Arabic or Hebrew, all its lines are set from the right. Everything else is set from the left.
-Where directions are mixed, a wrapped line reads as it would in a browser's paragraph. Very rarely,
-a line of a text that has its own override marks is shown differently.
+Where directions are mixed, a wrapped line reads as it would in a browser's paragraph. Very
+rarely, a line of a text that has its own override marks is shown differently from that paragraph.
+
+Text is wrapped by Helvetica's widths, which Arial and Liberation Sans share. There's room for emoji,
+and for that last font's Latin, Greek and Cyrillic letters. Other scripts get an estimate, so their
+text may run past the edge of a card.
 
 The title and a point's text aren't wrapped at a no-break space (U+00A0, U+202F or U+2007). Words so
 joined that are too long for a line are broken as a long word is. Anywhere else, and in the list,
 these count as plain spaces.
+
+## Printing and saving
+
+The program reads standard input if it's given no file, and prints if there's no `-o`. It exits with 1
+for a mistake in the debate, and with 3 if it can't write the output. It exits with 2 for a wrong
+option, a `--first` that names no proposal, a width that's too small, input that it can't read or a
+file that it won't replace.
+
+`-o` only replaces a file that's empty, or that has the form of a map or a list that `argmap` saves,
+and it replaces that file whole or not at all. It leaves any other file as it was, and says that it
+`would overwrite` it. Devices and pipes are just written to.
+
+A list's title can be any line. So one post, a blank line and an untitled list count as a list, and
+`-o` replaces them.
 
 ## Choosing which proposal comes first
 
@@ -126,76 +175,38 @@ width work, and the page at N is just that wide. These can force a refusal:
 
 ## What's proved, and what's tested
 
-Proved of joining the posts, whenever they're accepted (src/debate.stet):
-- Each post becomes one point, with its own name, author and text.
-- The connections are just those that the posts state, with the same sources, stance and target.
-- Each connection is counted for or against its own target, as it was posted, and no other.
+`stet prove` checks the proofs, and `stet test --scripts` runs the tests. These things are proved:
+- **Joining the posts** (src/debate.stet). Whenever the posts are accepted, each becomes one point,
+  with its own name, author and text. The connections are just those that the posts state, and each
+  counts for or against its own target.
+- **The statuses** (src/outcome.stet, src/fairness.stet). Every point and connection gets exactly the
+  status that "What stands" gives it, and is unresolved unless those rules leave no other choice. So a
+  circle that nothing settles stays unresolved. The order of the points and connections changes no
+  status, and nothing is answered unless there's an objection somewhere. This step always finishes, and
+  can't crash unless memory runs out.
+- **Saving** (src/main.stet). A file is checked before it's written, and is left alone unless it passes.
+- **Fitting** (src/svg.stet, src/layout.stet, src/grid.stet). Whenever the drawing finishes, a map has
+  one least width. Every smaller width is refused with that number, and no other is refused. The room
+  that's set aside for the shaded columns and the margins is never more than `--width`.
+- **`--first`** (src/debate.stet, src/line_up.stet). The name finds the proposal that has it, if any
+  does. The step that moves it to the front of the proposals does so, and loses or repeats none of them.
 
-Proved of the statuses, for any debate once it's joined (src/outcome.stet, src/fairness.stet):
-- Every point and connection gets exactly the status that the rules above give it. So an objection
-  counts only while it stands, and joint reasons fail together.
-- A circle that the rest of the debate doesn't settle stays unresolved. Nothing is called standing or
-  answered unless the rules leave no other choice.
-- The order of the points and connections changes no status.
-- Nothing is answered unless there's an objection somewhere.
-- Working them out always finishes, and can't crash unless memory runs out.
-
-Proved of saving (src/main.stet):
-- A file is checked before it's written, and is left alone unless it passes. Which files pass is only
-  tested.
-
-Proved of fitting, whenever the drawing finishes (src/svg.stet, src/layout.stet, src/grid.stet):
-- A map has one least width, with or without `--first`. Every smaller width is refused with that
-  number, and no other width is refused. That it's no larger than it should be, or than the page
-  that's drawn at that width, is only tested.
-- The room that's set aside for the shaded columns and the margins is never more than `--width`. That
-  the page, and all that's drawn on it, stays within that width is only tested.
-
-Proved of `--first` (src/debate.stet, src/line_up.stet):
-- The name finds the proposal that has it, or nothing if no proposal does.
-- The step that moves it to the front of the proposals does so, and loses or repeats none of them.
-  That the map and the list then show it first is only tested.
-
-No proof covers reading the text, or what the finished map or list shows. These are only tested:
-- Reading the text and the options, which debates are accepted or refused, and that a connection
-  which is stated twice appears once.
-- That commenting out a post's first line never gives its connections to another point, within the
-  limits above, and that a byte-order mark inside a line is refused.
-- That the map and the list show the right statuses, and the notes that say why. Generated debates
-  are compared with a separate model of the rules.
-- That the same posts in any order give the same debate, and the same map byte for byte.
-- The picture. The SVG of each generated debate is read back and checked (src/map_rules.tests,
-  src/legibility.tests):
-  - Each point has one card, which is on the page, holds all its text and is covered by nothing.
-  - Each line of text starts from the side that it should.
-  - A card's words have a contrast of 4.5 to 1 or more with what's behind them, and each status has
-    its own icon and a clearly different color of band.
-  - Proposals share the top row, and a shared reason lies between those that it supports.
-  - Proposals that shared reasons link sit together, with no other among them.
-  - Each line or bracket starts at its sources, and no two lines merge.
-  - Each leg has a stud and nothing else does, and each card names just the brackets that it's in.
-  - Each tip points at its card, or at a ring that's on the challenged line and no other.
-  - Each line and bracket has its status's dashes, and no support has the color of a challenge.
-- That wrapping loses nothing, and keeps to plain spaces unless a word is too long.
-- That wrapping reorders nothing. Chromium shows 900 generated texts that mix directions, and each
-  line is compared with its own paragraph (test/word_order.py, which is skipped without Chromium).
-  No other viewer is tried.
-- That a fitted map keeps all of those rules, with its type sizes, its columns and each point below
-  what it bears on, and that one which already fits is unchanged (src/fitting.tests). How well it uses
-  its room, and how near a reply stays, are tested on chosen shapes.
-- That the proposal which `--first` names is leftmost on the map and first in the list, with the others
-  in the order above, and that one which already leads changes nothing. Each proposal of a generated
-  debate is tried, and its map has to keep all of the picture's rules (src/leading.tests).
-- That a saved map replaces the old file whole or not at all, and only if that's empty, a map or a
-  list. Generated debates are commented out, quoted, saved as UTF-16 and pasted into maps and lists,
-  and each has to be spared.
-- That the rest of the program finishes, and how fast. It's run on debates of 3,000 points in twelve
-  awkward shapes, with and without `--width`, and on one with `--first`. Each run has to end within
-  ten seconds.
-
-Outside the step that works out the statuses, any index or sum that the compiler can't prove safe is
-checked at run time.
-
-Text is wrapped by Helvetica's widths, which Arial and Liberation Sans share. A test checks that
-there's room for emoji, and for that last font's Latin, Greek and Cyrillic letters. Other scripts get
-an estimate, so their text may run past the edge of a card.
+Everything else is only tested, mostly on generated debates whose maps are read back from the SVG:
+- **Reading.** No proof covers how the text and the options are read, or which debates are refused
+  (src/posts.tests, src/debate.tests).
+- **What's shown.** The statuses and notes on the map and in the list are compared with a separate
+  model of the rules, and the same posts in any order have to give the same map (src/reposting.tests).
+- **The picture.** Tests check where the cards and lines go, that nothing hides them, and that they can
+  be read (src/map_rules.tests, src/shared_points.tests, src/legibility.tests).
+- **Wrapping.** Tests check that no word is lost and that the text has room (src/svg.tests,
+  src/lettering.tests). The order of the words is compared with Chromium's, if that's installed, and
+  with no other viewer's (test/word_order.py).
+- **Saving.** Tests check which files pass, and that one is replaced whole or not at all
+  (src/saving.tests).
+- **Fitting.** Tests check that the page and all that's on it stay within the width, that the picture
+  keeps its rules, and that the least width is no larger than it should be (src/fitting.tests). How well
+  a map uses its room is tried on chosen shapes (src/stacking.tests).
+- **`--first`.** Tests check that the map and the list show that proposal first (src/leading.tests).
+- **Finishing.** Debates of 3,000 points, in twelve awkward shapes, each have to be drawn within ten
+  seconds (test/large.py). Outside the step that works out the statuses, any index or sum that the
+  compiler can't prove safe is checked at run time.

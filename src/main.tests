@@ -55,6 +55,18 @@ test "lists the statuses of a file or of standard input" with scenarios {
   })
 }
 
+const readme: [u8] = embed "../README.md"
+const first_example: [u8] = embed "../examples/move.debate"
+
+test "README.md shows its first debate, and the list that it gives" with scenarios {
+  with_tool(() => {
+    listed = run_command("--text", input: first_example).stdout
+    for shown in [first_example.utf8_lossy(), listed] {
+      expect readme.contains("```text\n{shown}```\n")
+    }
+  })
+}
+
 test "damaged input is read or refused, and never hangs" (position: u16, new_byte: u8?) {
   var input = copy showcase
   index = Int(position) % input.size
